@@ -1,0 +1,22 @@
+# Notes
+
+## Open questions
+- **What counts as being passed over?** Here, an item is passed over each time that one which arrived
+  after it is released first. Older items and spacers don't move it from its turn, so they don't count.
+- **Is the maximum set for each item?** Here, it follows from an item's tags. If two items with
+  identical tags had different maximums, the younger could be due while the older wasn't, and rules
+  3 and 4 below couldn't both hold.
+- **Should other items be held back for an overdue one?** Here, they aren't, since SPEC.md has the
+  queue wait only when nothing is permitted. So an item with two restricted tags can be passed over
+  for as long as other items keep one tag or the other at its hard limit.
+- **Over what period is the mix measured?** Here, over all the items released so far.
+
+## Rules that must always hold
+1. A hard spacing rule is never broken.
+2. I'm told of every soft rule that a release breaks, and of none that it keeps.
+3. An item that has been passed over its maximum number of times goes next as soon as the hard rules
+   allow it. If several are due, the oldest goes first.
+4. Items with identical tags leave in the order that they arrived, and no item is lost or repeated.
+5. Unless an item is due, I get the permitted item that keeps the mix closest to my target.
+6. The queue only waits, emits a spacer or relaxes a rule for an item that isn't due when no item is
+   permitted.

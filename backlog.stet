@@ -1,0 +1,41 @@
+// The items that are waiting. Those with identical tags share a lane, and only leave from its
+// front, so whatever picks the lane can't change their order.
+
+// An item's turn is the number of items that arrived before it.
+type Entry<Item: Owned> { item: Item, turn: Size }
+
+pub type Lane<Item: Owned> { entries: Deque<Entry<Item>> }
+
+// The turn of the item at the front.
+pub fn Lane.turn(self) -> Size { @entries[0].turn }
+
+pub type Backlog<Item: Owned> {
+  // A lane's key is its tags, sorted and without repeats. No lane is empty.
+  pub readonly lanes: Map<List<Text>, Lane<Item>>,
+  pub readonly size: Size,
+  arrivals: Size,
+}
+
+pub fn Backlog.new() -> Backlog<Item> { Backlog { lanes: Map(), size: 0, arrivals: 0 } }
+
+pub fn Backlog.push(edit self, take item: Item, tags: [Text]) {
+  edit lane = @lanes.get_or_insert(lane_key(tags), Lane { entries: Deque() })
+  lane.entries.push_back(Entry { item, turn: @arrivals })
+  @arrivals += 1
+  @size += 1
+}
+
+// Removes the item at the front of a lane.
+pub fn Backlog.pop(edit self, key: [Text]) -> Item {
+  edit lane = @lanes[key]
+  entry = lane.entries.pop_front() else panic("no lane is empty")
+  if lane.entries.is_empty() { _ = @lanes.swap_remove(key) }
+  @size -= 1
+  take entry.item
+}
+
+fn lane_key(tags: [Text]) -> List<Text> {
+  var key = tags.sorted()
+  key.dedup()
+  key
+}

@@ -25,6 +25,26 @@ pub fn Backlog.push(edit self, take item: Item, tags: [Text]) {
   @size += 1
 }
 
+// Returns the key of the eligible lane with the lowest rank. Eligibility costs more to work out, so
+// it's only tested for a lane that outranks the best so far.
+pub fn Backlog.best_lane<Item: Owned, Rank: Ordered + Plain>(
+  self,
+  rank_of: fn([Text], Lane<Item>) -> Rank,
+  is_eligible: fn([Text], Lane<Item>) -> Bool,
+) -> List<Text>? {
+  var best: (Size, Rank)? = none
+  for at in 0..@lanes.size {
+    key = @lanes.key_at(at)
+    lane = @lanes.value_at(at)
+    rank = rank_of(key, lane)
+    if best is some((_, best_rank)) and best_rank <= rank { continue }
+    if is_eligible(key, lane) { best = (at, rank) }
+  }
+
+  (at, _) = try best
+  copy @lanes.key_at(at)
+}
+
 // Removes the item at the front of a lane.
 pub fn Backlog.pop(edit self, key: [Text]) -> Item {
   edit lane = @lanes[key]

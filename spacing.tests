@@ -1,10 +1,86 @@
+const start = Moment.epoch()
+
+// An item's tags are the letters in its name, so "ab1" has the tags "a" and "b".
+fn push_all(edit queue: Queue<Text>, names: Str) {
+  for name in names.words() {
+    queue.push(name, name.char_list().filter(c => not c.is_digit()).map(c => "{c}"))
+  }
+}
+
+fn queue_of(take policy: Policy, names: Str) -> Queue<Text> {
+  var queue = Queue<Text>.new(policy)
+  push_all(edit queue, names)
+  queue
+}
+
+// Takes steps until the queue can't go on, and describes each one in a word.
+fn drain(edit queue: Queue<Text>, now: Moment = start) -> Text {
+  var words = List<Text>()
+  loop {
+    match queue.next(now) {
+      :item(name) => words.push(name)
+      :blocked => return (words + ["blocked"]).join(" ")
+      :empty => return words.join(" ")
+    }
+  }
+}
+
+fn order(take policy: Policy, names: Str) -> Text {
+  var queue = queue_of(policy, names)
+  drain(edit queue)
+}
+
 test "with no rules, items leave in the order that they arrived" {
-  var queue = Queue<Text>.new()
-  queue.push("a1", ["a"])
-  queue.push("plain", [])
-  queue.push("a2", ["a"])
-  expect queue.size() == 3
-  expect queue.next() == :item("a1") and queue.next() == :item("plain")
-  expect queue.next() == :item("a2") and queue.next() == :empty
+  var queue = queue_of(Policy {}, "a1 2 b3 a4")
+  expect queue.size() == 4
+  expect drain(edit queue) == "a1 2 b3 a4"
   expect queue.size() == 0
+}
+
+test "at most two of a tag in any five releases" {
+  policy = Policy { rules: [Rule.at_most(2, :tag("a"), in_any: 5)] }
+  expect order(policy, "a1 a2 a3 a4 a5 b1 b2 b3 b4") == "a1 a2 b1 b2 b3 a3 a4 b4 blocked"
+}
+
+test "an item has to satisfy the rules for all of its tags" {
+  rules: List<Rule> = [Rule.at_most(1, :tag("a"), in_any: 2), Rule.at_most(1, :tag("b"), in_any: 3)]
+  expect order(Policy { rules }, "b1 ab2 a3 c4 c5") == "b1 a3 c4 ab2 c5"
+}
+
+test "a prefix limits each of its tags separately" {
+  var queue = Queue<Text>.new(Policy { rules: [Rule.at_most(1, :prefix("by:"), in_any: 2)] })
+  for name in ["ann", "ann", "bo", "bo"] { queue.push(name, ["by:{name}", "song"]) }
+  expect drain(edit queue) == "ann bo ann bo"
+}
+
+test "a blocked queue goes on when another kind of item arrives" {
+  var queue = queue_of(Policy { rules: [Rule.at_most(1, :tag("a"), in_any: 2)] }, "a1 a2")
+  expect drain(edit queue) == "a1 blocked"
+  push_all(edit queue, "b3")
+  expect drain(edit queue) == "b3 a2"
+}
+
+test "a repeat may come exactly one gap later, and no sooner" {
+  var queue = queue_of(Policy { rules: [Rule.gap(1h, :tag("a"))] }, "a1 a2 b3")
+  expect drain(edit queue) == "a1 b3 blocked"
+  expect drain(edit queue, start + 1h - 1us) == "blocked"
+  expect drain(edit queue, start + 1h) == "a2"
+}
+
+test "a rate's window slides" {
+  var queue = queue_of(Policy { rules: [Rule.rate(2, :tag("a"), per: 1h)] }, "a1")
+  expect drain(edit queue) == "a1"
+  push_all(edit queue, "a2 a3 a4")
+  expect drain(edit queue, start + 50m) == "a2 blocked"
+  expect drain(edit queue, start + 1h) == "a3 blocked"
+  expect drain(edit queue, start + 1h + 50m) == "a4"
+}
+
+test "setting the clock back doesn't shorten a gap" {
+  var queue = queue_of(Policy { rules: [Rule.gap(1h, :tag("a"))] }, "b1")
+  expect drain(edit queue, start + 5h) == "b1"
+  push_all(edit queue, "a2 a3")
+  expect drain(edit queue, start) == "a2 blocked"
+  expect drain(edit queue, start + 5h + 59m) == "blocked"
+  expect drain(edit queue, start + 6h) == "a3"
 }

@@ -1,0 +1,53 @@
+// Remembers when each tag was released, and works out what the rules allow next.
+
+import ./rules { Rule, Window }
+
+// When something is released. Its position is the number of releases before it.
+pub data Stamp { position: Size, time: Moment }
+
+// Whether two releases are close enough to fall in one window.
+fn share_window(window: Window, earlier: Stamp, later: Stamp) -> Bool {
+  match window {
+    :releases(count) => later.position - earlier.position < count
+    :time(period) => later.time - earlier.time < period
+  }
+}
+
+pub type History {
+  pub readonly rules: List<Rule>,
+  // Each tag's releases, oldest first.
+  stamps: Map<Text, List<Stamp>>,
+  position: Size,
+  last_time: Moment?,
+}
+
+pub fn History.new(take rules: List<Rule>) -> History {
+  History { rules, stamps: Map(), position: 0, last_time: none }
+}
+
+// The stamp that a release would get now. If the clock has been set back, time stands still until
+// it catches up.
+pub fn History.stamp(self, now: Moment) -> Stamp {
+  Stamp { position: @position, time: max(now, @last_time else now) }
+}
+
+pub fn History.record(edit self, tags: [Text], now: Moment) {
+  stamp = @stamp(now)
+  for tag in tags { @stamps.get_or_insert(tag, []).push(stamp) }
+  @position += 1
+  @last_time = stamp.time
+}
+
+// If releasing the tag now would break the rule, returns the earlier release that has to leave the
+// window first.
+pub fn History.blocker(self, rule: Rule, tag: Str, now: Moment) -> Stamp? {
+  if not rule.scope.covers(tag) { return none }
+  stamps = try @stamps.get(tag)
+  earlier = try stamps.get(stamps.size - rule.limit)
+  if share_window(rule.window, earlier, @stamp(now)) { earlier } else { none }
+}
+
+// Whether an item with these tags can be released now.
+pub fn History.allows(self, tags: [Text], now: Moment) -> Bool {
+  @rules.all(rule => tags.all(tag => @blocker(rule, tag, now) is none))
+}

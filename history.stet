@@ -51,3 +51,25 @@ pub fn History.blocker(self, rule: Rule, tag: Str, now: Moment) -> Stamp? {
 pub fn History.allows(self, tags: [Text], now: Moment) -> Bool {
   @rules.all(rule => tags.all(tag => @blocker(rule, tag, now) is none))
 }
+
+// What has to happen before an item can be released: some time has to pass, or something else has
+// to be released, or both.
+pub data Obstacles { delay: Duration = 0s, needs_releases: Bool = false }
+
+pub fn History.obstacles(self, tags: [Text], now: Moment) -> Obstacles {
+  var obstacles = Obstacles {}
+  for rule in @rules {
+    for tag in tags {
+      earlier = @blocker(rule, tag, now) else continue
+      match rule.window {
+        :releases(_) => obstacles.needs_releases = true
+        :time(period) => {
+          elapsed = @stamp(now).time - earlier.time
+          obstacles.delay = max(obstacles.delay, period - elapsed)
+        }
+      }
+    }
+  }
+
+  obstacles
+}

@@ -14,10 +14,20 @@ pub type Period = rules.Period
 
 pub data Policy { rules: List<Rule> = [] }
 
+// What to do when no item is permitted. The queue waits if nothing else would help.
+pub table Fallback | may_space: Bool {
+  wait             | false
+  spacer           | true
+}
+
 // What the caller should do next.
 pub type Step<Item: Owned> =
   | item(Item)
-  // Items are waiting, but the rules allow none of them.
+  // Fill one place with something that has no tags, such as a jingle or an empty carrier.
+  | spacer
+  // Nothing can be released before this time, unless another item arrives.
+  | wait(Moment)
+  // Time won't help. It takes another item, or another fallback.
   | blocked
   | empty
 
@@ -33,12 +43,34 @@ pub fn Queue.size(self) -> Size { @backlog.size }
 // Adds an item. The order of its tags doesn't matter, and nor do repeats.
 pub fn Queue.push(edit self, take item: Item, tags: [Text]) { @backlog.push(item, tags) }
 
-// Releases the next item, if the rules allow one at this time.
-pub fn Queue.next(edit self, now: Moment) -> Step<Item> {
+// Releases the next item, or says what to do instead. An item or a spacer counts as released at
+// `now`, and any other answer leaves the queue as it was.
+pub fn Queue.next(edit self, now: Moment, fallback: Fallback = :wait) -> Step<Item> {
   if @backlog.lanes.is_empty() { return :empty }
 
-  tags = @backlog.best_lane((_, lane) => lane.turn(), (key, _) => @history.allows(key, now))
-    else return :blocked
-  @history.record(tags, now)
-  :item(@backlog.pop(tags))
+  if @backlog.best_lane((_, lane) => lane.turn(), (key, _) => @history.allows(key, now))
+      is some(tags) {
+    @history.record(tags, now)
+    return :item(@backlog.pop(tags))
+  }
+
+  delay = @shortest_delay(now, fallback) else return :blocked
+  if delay == 0s {
+    @history.record([], now)
+    return :spacer
+  }
+
+  // A gap can be so long that it ends after the last time that a Moment can hold.
+  until = Moment.checked_from_micros(@history.stamp(now).time.micros() + delay.micros())
+  :wait(until else return :blocked)
+}
+
+// How long it is until an item can be released, if need be after some spacers.
+fn Queue.shortest_delay(self, now: Moment, fallback: Fallback) -> Duration? {
+  delays = @backlog.lanes.filter_map((tags, _) => {
+    obstacles = @history.obstacles(tags, now)
+    if obstacles.needs_releases and not fallback.may_space { none } else { obstacles.delay }
+  })
+
+  delays.min()
 }

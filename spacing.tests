@@ -14,20 +14,22 @@ fn queue_of(take policy: Policy, names: Str) -> Queue<Text> {
 }
 
 // Takes steps until the queue can't go on, and describes each one in a word.
-fn drain(edit queue: Queue<Text>, now: Moment = start) -> Text {
+fn drain(edit queue: Queue<Text>, now: Moment = start, fallback: Fallback = :wait) -> Text {
   var words = List<Text>()
   loop {
-    match queue.next(now) {
+    match queue.next(now, fallback) {
       :item(name) => words.push(name)
+      :spacer => words.push("_")
+      :wait(until) => return (words + ["until:{(until - start) / 1m}m"]).join(" ")
       :blocked => return (words + ["blocked"]).join(" ")
       :empty => return words.join(" ")
     }
   }
 }
 
-fn order(take policy: Policy, names: Str) -> Text {
+fn order(take policy: Policy, names: Str, fallback: Fallback = :wait) -> Text {
   var queue = queue_of(policy, names)
-  drain(edit queue)
+  drain(edit queue, start, fallback)
 }
 
 test "with no rules, items leave in the order that they arrived" {
@@ -62,8 +64,8 @@ test "a blocked queue goes on when another kind of item arrives" {
 
 test "a repeat may come exactly one gap later, and no sooner" {
   var queue = queue_of(Policy { rules: [Rule.gap(1h, :tag("a"))] }, "a1 a2 b3")
-  expect drain(edit queue) == "a1 b3 blocked"
-  expect drain(edit queue, start + 1h - 1us) == "blocked"
+  expect drain(edit queue) == "a1 b3 until:60m"
+  expect drain(edit queue, start + 1h - 1us) == "until:60m"
   expect drain(edit queue, start + 1h) == "a2"
 }
 
@@ -71,8 +73,8 @@ test "a rate's window slides" {
   var queue = queue_of(Policy { rules: [Rule.rate(2, :tag("a"), per: 1h)] }, "a1")
   expect drain(edit queue) == "a1"
   push_all(edit queue, "a2 a3 a4")
-  expect drain(edit queue, start + 50m) == "a2 blocked"
-  expect drain(edit queue, start + 1h) == "a3 blocked"
+  expect drain(edit queue, start + 50m) == "a2 until:60m"
+  expect drain(edit queue, start + 1h) == "a3 until:110m"
   expect drain(edit queue, start + 1h + 50m) == "a4"
 }
 
@@ -80,7 +82,34 @@ test "setting the clock back doesn't shorten a gap" {
   var queue = queue_of(Policy { rules: [Rule.gap(1h, :tag("a"))] }, "b1")
   expect drain(edit queue, start + 5h) == "b1"
   push_all(edit queue, "a2 a3")
-  expect drain(edit queue, start) == "a2 blocked"
-  expect drain(edit queue, start + 5h + 59m) == "blocked"
+  expect drain(edit queue, start) == "a2 until:360m"
+  expect drain(edit queue, start + 5h + 59m) == "until:360m"
   expect drain(edit queue, start + 6h) == "a3"
+}
+
+test "the wait is for the first item that all of its rules allow" {
+  rules: List<Rule> = [Rule.gap(10m, :tag("a")), Rule.gap(30m, :tag("b")), Rule.gap(40m, :tag("c"))]
+  expect order(Policy { rules }, "abc1 c2 ab3") == "abc1 until:30m"
+}
+
+test "there's no wait for an item that time alone won't free" {
+  rules: List<Rule> = [Rule.gap(10m, :tag("a")), Rule.at_most(1, :tag("a"), in_any: 2)]
+  expect order(Policy { rules }, "a1 a2") == "a1 blocked"
+}
+
+test "a gap that outlasts the calendar blocks the queue" {
+  policy = Policy { rules: [Rule.gap(Duration.from_ms(Int.max_value()), :tag("a"))] }
+  expect order(policy, "a1 a2") == "a1 blocked"
+}
+
+test "spacers fill only the places that no item can" {
+  policy = Policy { rules: [Rule.at_most(1, :tag("a"), in_any: 3)] }
+  expect order(policy, "a1 a2 a3 b4", :spacer) == "a1 b4 _ a2 _ _ a3"
+}
+
+test "spacers aren't emitted while time is what's needed" {
+  rules: List<Rule> = [Rule.gap(10m, :tag("a")), Rule.at_most(1, :tag("a"), in_any: 2)]
+  var queue = queue_of(Policy { rules }, "a1 a2")
+  expect drain(edit queue, start, :spacer) == "a1 until:10m"
+  expect drain(edit queue, start + 10m, :spacer) == "_ a2"
 }

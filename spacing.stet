@@ -4,6 +4,7 @@ pub module
 
 import ./backlog { Backlog }
 import ./history { History }
+import ./mix { Balance }
 import ./rules
 
 pub type Rule = rules.Rule
@@ -11,8 +12,10 @@ pub type Scope = rules.Scope
 pub type Window = rules.Window
 pub type Count = rules.Count
 pub type Period = rules.Period
+pub type Mix = mix.Mix
+pub type MixError = mix.MixError
 
-pub data Policy { rules: List<Rule> = [] }
+pub data Policy { rules: List<Rule> = [], mix: Mix = Mix.any() }
 
 // What to do when no item is permitted. The queue waits if nothing else would help.
 pub table Fallback | may_space: Bool {
@@ -31,10 +34,14 @@ pub type Step<Item: Owned> =
   | blocked
   | empty
 
-pub type Queue<Item: Owned> { backlog: Backlog<Item>, history: History }
+pub type Queue<Item: Owned> { backlog: Backlog<Item>, history: History, balance: Balance }
 
 pub fn Queue.new(take policy: Policy) -> Queue<Item> {
-  Queue { backlog: Backlog.new(), history: History.new(policy.rules) }
+  Queue {
+    backlog: Backlog.new(),
+    history: History.new(policy.rules),
+    balance: Balance.new(policy.mix),
+  }
 }
 
 // The number of items that are waiting.
@@ -48,11 +55,7 @@ pub fn Queue.push(edit self, take item: Item, tags: [Text]) { @backlog.push(item
 pub fn Queue.next(edit self, now: Moment, fallback: Fallback = :wait) -> Step<Item> {
   if @backlog.lanes.is_empty() { return :empty }
 
-  if @backlog.best_lane((_, lane) => lane.turn(), (key, _) => @history.allows(key, now))
-      is some(tags) {
-    @history.record(tags, now)
-    return :item(@backlog.pop(tags))
-  }
+  if @best_permitted(now) is some(tags) { return @release(tags, now) }
 
   delay = @shortest_delay(now, fallback) else return :blocked
   if delay == 0s {
@@ -63,6 +66,19 @@ pub fn Queue.next(edit self, now: Moment, fallback: Fallback = :wait) -> Step<It
   // A gap can be so long that it ends after the last time that a Moment can hold.
   until = Moment.checked_from_micros(@history.stamp(now).time.micros() + delay.micros())
   :wait(until else return :blocked)
+}
+
+fn Queue.best_permitted(self, now: Moment) -> List<Text>? {
+  @backlog.best_lane(
+    (tags, lane) => (@balance.cost(tags), lane.turn()),
+    (tags, _) => @history.allows(tags, now),
+  )
+}
+
+fn Queue.release(edit self, tags: [Text], now: Moment) -> Step<Item> {
+  @history.record(tags, now)
+  @balance.record(tags)
+  :item(@backlog.pop(tags))
 }
 
 // How long it is until an item can be released, if need be after some spacers.

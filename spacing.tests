@@ -113,3 +113,27 @@ test "spacers aren't emitted while time is what's needed" {
   expect drain(edit queue, start, :spacer) == "a1 until:10m"
   expect drain(edit queue, start + 10m, :spacer) == "_ a2"
 }
+
+test "kinds that arrive in bunches leave in a level mix" {
+  policy = Policy { mix: Mix.new(4, [("a", 2), ("b", 1), ("c", 1)]) }
+  expect order(policy, "a1 a2 a3 a4 b1 b2 c1 c2") == "a1 b1 c1 a2 a3 b2 c2 a4"
+}
+
+test "items with none of the mix's tags make up the rest of it" {
+  policy = Policy { mix: Mix.new(3, [("a", 1)]) }
+  expect order(policy, "a1 a2 3 4 5 6") == "3 a1 4 5 a2 6"
+}
+
+test "an item counts toward each of its tags" {
+  policy = Policy { mix: Mix.new(2, [("a", 1), ("b", 1)]) }
+  expect order(policy, "ab1 ab2 a3 b4 5 6") == "ab1 5 ab2 6 a3 b4"
+}
+
+test "the mix never holds an item back when there's no other" {
+  expect order(Policy { mix: Mix.new(1, [("a", 0), ("b", 1)]) }, "a1 a2 b3") == "b3 a1 a2"
+}
+
+test "a rule outweighs the mix" {
+  policy = Policy { rules: [Rule.at_most(1, :tag("a"), in_any: 2)], mix: Mix.new(1, [("a", 1)]) }
+  expect order(policy, "b1 b2 a3 a4") == "a3 b1 a4 b2"
+}

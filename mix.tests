@@ -1,0 +1,16 @@
+test "a share may be anything from none to the whole" {
+  expect Mix.new(4, [("a", 0), ("b", 4)]).shares.size == 2
+  expect Mix.new(4, [("a", 5)]) fails :share_out_of_range("a")
+  expect Mix.new(4, [("a", 1), ("b", -1)]) fails :share_out_of_range("b")
+}
+
+test "a tag can't have two shares" {
+  expect Mix.new(4, [("a", 1), ("a", 2)]) fails :repeated_tag("a")
+}
+
+test "the largest shares don't overflow" {
+  whole = Int.max_value()
+  var balance = Balance.new(Mix.new(whole, [("a", whole), ("b", 0)]))
+  for _ in 0..1000 { balance.record(["b"]) }
+  expect balance.cost(["a"]) < balance.cost([]) < balance.cost(["b"])
+}

@@ -1,6 +1,6 @@
 // Remembers when each tag was released, and works out what the rules allow next.
 
-import ./rules { Rule, Window }
+import ./rules { Breach, Rule, Window }
 
 // When something is released. Its position is the number of releases before it.
 pub data Stamp { position: Size, time: Moment }
@@ -12,6 +12,11 @@ fn share_window(window: Window, earlier: Stamp, later: Stamp) -> Bool {
     :time(period) => later.time - earlier.time < period
   }
 }
+
+// Which of the rules an item has to keep.
+pub type Enforced = all_rules | hard_rules
+
+fn Enforced.includes(self, rule: Rule) -> Bool { self is :all_rules or not rule.is_soft }
 
 pub type History {
   pub readonly rules: List<Rule>,
@@ -40,7 +45,7 @@ pub fn History.record(edit self, tags: [Text], now: Moment) {
 
 // If releasing the tag now would break the rule, returns the earlier release that has to leave the
 // window first.
-pub fn History.blocker(self, rule: Rule, tag: Str, now: Moment) -> Stamp? {
+fn History.blocker(self, rule: Rule, tag: Str, now: Moment) -> Stamp? {
   if not rule.scope.covers(tag) { return none }
   stamps = try @stamps.get(tag)
   earlier = try stamps.get(stamps.size - rule.limit)
@@ -48,17 +53,32 @@ pub fn History.blocker(self, rule: Rule, tag: Str, now: Moment) -> Stamp? {
 }
 
 // Whether an item with these tags can be released now.
-pub fn History.allows(self, tags: [Text], now: Moment) -> Bool {
-  @rules.all(rule => tags.all(tag => @blocker(rule, tag, now) is none))
+pub fn History.allows(self, tags: [Text], now: Moment, enforced: Enforced) -> Bool {
+  @rules.all(
+    rule => not enforced.includes(rule) or tags.all(tag => @blocker(rule, tag, now) is none)
+  )
+}
+
+// The rules that an item with these tags would break if it were released now.
+pub fn History.breaches(self, tags: [Text], now: Moment) -> List<Breach> {
+  var breaches = List<Breach>()
+  for rule in @rules {
+    for tag in tags {
+      if @blocker(rule, tag, now) is not none { breaches.push(Breach { rule, tag }) }
+    }
+  }
+
+  breaches
 }
 
 // What has to happen before an item can be released: some time has to pass, or something else has
 // to be released, or both.
 pub data Obstacles { delay: Duration = 0s, needs_releases: Bool = false }
 
-pub fn History.obstacles(self, tags: [Text], now: Moment) -> Obstacles {
+pub fn History.obstacles(self, tags: [Text], now: Moment, enforced: Enforced) -> Obstacles {
   var obstacles = Obstacles {}
   for rule in @rules {
+    if not enforced.includes(rule) { continue }
     for tag in tags {
       earlier = @blocker(rule, tag, now) else continue
       match rule.window {

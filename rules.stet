@@ -11,7 +11,21 @@ pub type Scope = tag(Text) | prefix(Text)
 pub type Window = releases(Count) | time(Period)
 
 // No window may have more than `limit` items with the same tag of this scope.
-pub data Rule { limit: Count, scope: Scope, window: Window }
+pub data Rule { limit: Count, scope: Scope, window: Window, is_soft: Bool = false }
+
+// A soft rule that a release broke, and the tag that it broke it for.
+pub data Breach { rule: Rule, tag: Text }
+
+Breach is Shown {
+  fn text(self) -> Text {
+    window = match @rule.window {
+      :releases(count) => count.with_noun("release", "releases")
+      :time(period) => "{period}"
+    }
+
+    "more than {@rule.limit} of {@tag} in {window}"
+  }
+}
 
 // At most `limit` items with the tag in any `in_any` releases in a row.
 pub fn Rule.at_most(limit: Count, take scope: Scope, in_any: Count) -> Rule {
@@ -25,6 +39,9 @@ pub fn Rule.rate(limit: Count, take scope: Scope, per: Period) -> Rule {
 
 // At least this long between two items with the tag.
 pub fn Rule.gap(period: Period, take scope: Scope) -> Rule { Rule.rate(1, scope, period) }
+
+// The same rule, but one that the queue may relax. A rule is hard unless it's made soft.
+pub fn Rule.soft(take self) -> Rule { Rule { ..self, is_soft: true } }
 
 pub fn Scope.covers(self, tag: Str) -> Bool {
   match self {

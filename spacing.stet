@@ -8,6 +8,7 @@ import ./mix { Balance }
 import ./rules
 
 pub type Rule = rules.Rule
+pub type Breach = rules.Breach
 pub type Scope = rules.Scope
 pub type Window = rules.Window
 pub type Count = rules.Count
@@ -17,15 +18,19 @@ pub type MixError = mix.MixError
 
 pub data Policy { rules: List<Rule> = [], mix: Mix = Mix.any() }
 
-// What to do when no item is permitted. The queue waits if nothing else would help.
-pub table Fallback | may_space: Bool {
-  wait             | false
-  spacer           | true
+// What to do when no item is permitted. The queue waits if that wouldn't help.
+pub table Fallback | may_relax: Bool | may_space: Bool {
+  wait             | false           | false
+  spacer           | false           | true
+  relax            | true            | false
+  relax_or_spacer  | true            | true
 }
 
 // What the caller should do next.
 pub type Step<Item: Owned> =
   | item(Item)
+  // The item is released, but it breaks these soft rules.
+  | relaxed(Item, List<Breach>)
   // Fill one place with something that has no tags, such as a jingle or an empty carrier.
   | spacer
   // Nothing can be released before this time, unless another item arrives.
@@ -52,10 +57,11 @@ pub fn Queue.push(edit self, take item: Item, tags: [Text]) { @backlog.push(item
 
 // Releases the next item, or says what to do instead. An item or a spacer counts as released at
 // `now`, and any other answer leaves the queue as it was.
-pub fn Queue.next(edit self, now: Moment, fallback: Fallback = :wait) -> Step<Item> {
+pub fn Queue.next(edit self, now: Moment, fallback: Fallback = :relax) -> Step<Item> {
   if @backlog.lanes.is_empty() { return :empty }
 
   if @best_permitted(now) is some(tags) { return @release(tags, now) }
+  if fallback.may_relax and @best_relaxed(now) is some(tags) { return @release(tags, now) }
 
   delay = @shortest_delay(now, fallback) else return :blocked
   if delay == 0s {
@@ -71,20 +77,30 @@ pub fn Queue.next(edit self, now: Moment, fallback: Fallback = :wait) -> Step<It
 fn Queue.best_permitted(self, now: Moment) -> List<Text>? {
   @backlog.best_lane(
     (tags, lane) => (@balance.cost(tags), lane.turn()),
-    (tags, _) => @history.allows(tags, now),
+    (tags, _) => @history.allows(tags, now, :all_rules),
+  )
+}
+
+fn Queue.best_relaxed(self, now: Moment) -> List<Text>? {
+  @backlog.best_lane(
+    (tags, lane) => (@history.breaches(tags, now).size, @balance.cost(tags), lane.turn()),
+    (tags, _) => @history.allows(tags, now, :hard_rules),
   )
 }
 
 fn Queue.release(edit self, tags: [Text], now: Moment) -> Step<Item> {
+  breaches = @history.breaches(tags, now)
   @history.record(tags, now)
   @balance.record(tags)
-  :item(@backlog.pop(tags))
+  item = @backlog.pop(tags)
+  if breaches.is_empty() { :item(item) } else { :relaxed(item, breaches) }
 }
 
 // How long it is until an item can be released, if need be after some spacers.
 fn Queue.shortest_delay(self, now: Moment, fallback: Fallback) -> Duration? {
   delays = @backlog.lanes.filter_map((tags, _) => {
-    obstacles = @history.obstacles(tags, now)
+    obstacles =
+      @history.obstacles(tags, now, if fallback.may_relax { :hard_rules } else { :all_rules })
     if obstacles.needs_releases and not fallback.may_space { none } else { obstacles.delay }
   })
 

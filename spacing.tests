@@ -13,12 +13,15 @@ fn queue_of(take policy: Policy, names: Str) -> Queue<Text> {
   queue
 }
 
-// Takes steps until the queue can't go on, and describes each one in a word.
-fn drain(edit queue: Queue<Text>, now: Moment = start, fallback: Fallback = :wait) -> Text {
+// Takes steps until the queue can't go on, and describes each one in a word. "a1!a" broke a soft
+// rule for the tag "a", and "_" is a spacer.
+fn drain(edit queue: Queue<Text>, now: Moment = start, fallback: Fallback = :relax) -> Text {
   var words = List<Text>()
   loop {
     match queue.next(now, fallback) {
       :item(name) => words.push(name)
+      :relaxed(name, breaches) =>
+        words.push("{name}!{breaches.map(breach => breach.tag).join("!")}")
       :spacer => words.push("_")
       :wait(until) => return (words + ["until:{(until - start) / 1m}m"]).join(" ")
       :blocked => return (words + ["blocked"]).join(" ")
@@ -27,7 +30,7 @@ fn drain(edit queue: Queue<Text>, now: Moment = start, fallback: Fallback = :wai
   }
 }
 
-fn order(take policy: Policy, names: Str, fallback: Fallback = :wait) -> Text {
+fn order(take policy: Policy, names: Str, fallback: Fallback = :relax) -> Text {
   var queue = queue_of(policy, names)
   drain(edit queue, start, fallback)
 }
@@ -136,4 +139,40 @@ test "the mix never holds an item back when there's no other" {
 test "a rule outweighs the mix" {
   policy = Policy { rules: [Rule.at_most(1, :tag("a"), in_any: 2)], mix: Mix.new(1, [("a", 1)]) }
   expect order(policy, "b1 b2 a3 a4") == "a3 b1 a4 b2"
+}
+
+fn apart(tag: Str) -> Rule { Rule.at_most(1, :tag(tag), in_any: 2) }
+
+test "a soft rule is relaxed only when no item is permitted, and only if the fallback says so" {
+  policy = Policy { rules: [apart("a").soft()] }
+  expect order(policy, "a1 a2 a3 b4", :relax) == "a1 b4 a2 a3!a"
+  expect order(policy, "a1 a2 a3 b4", :spacer) == "a1 b4 a2 _ a3"
+  expect order(policy, "a1 a2 a3 b4", :wait) == "a1 b4 a2 blocked"
+}
+
+test "a hard rule is never relaxed" {
+  policy = Policy { rules: [apart("a"), apart("b").soft()] }
+  expect order(policy, "ab1 ab2 ab3 b4", :relax) == "ab1 b4!b ab2!b blocked"
+  expect order(policy, "ab1 ab2 ab3 b4", :relax_or_spacer) == "ab1 b4!b ab2!b _ ab3"
+}
+
+test "the item that breaks the fewest soft rules goes first" {
+  policy = Policy { rules: [apart("a").soft(), apart("b").soft()] }
+  expect order(policy, "ab1 ab2 ab3 b4") == "ab1 b4!b ab2!b ab3!a!b"
+}
+
+test "the wait leaves out soft rules that may be relaxed" {
+  policy = Policy { rules: [Rule.gap(10m, :tag("a")), Rule.gap(1h, :tag("a")).soft()] }
+  expect order(policy, "a1 a2", :relax) == "a1 until:10m"
+  expect order(policy, "a1 a2", :wait) == "a1 until:60m"
+}
+
+test "a report names each rule and tag" {
+  rules: List<Rule> = [Rule.gap(1h, :prefix("")).soft(), apart("b").soft()]
+  var queue = queue_of(Policy { rules }, "ab1 ab2")
+  expect queue.next(start) == :item("ab1")
+  :relaxed("ab2", breaches) = queue.next(start) else panic("ab2 should be relaxed")
+  expect breaches.map(breach => breach.rule) == [rules[0], rules[0], rules[1]]
+  expect breaches.map(breach => "{breach}")
+    == ["more than 1 of a in 3600s", "more than 1 of b in 3600s", "more than 1 of b in 2 releases"]
 }

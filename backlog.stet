@@ -1,13 +1,42 @@
 // The items that are waiting. Those with identical tags share a lane, and only leave from its
 // front, so whatever picks the lane can't change their order.
 
-// An item's turn is the number of items that arrived before it.
-type Entry<Item: Owned> { item: Item, turn: Size }
+type Entry<Item: Owned> {
+  item: Item,
+  // The number of items that arrived before this one.
+  turn: Size,
+  // How many more times it has been passed over than the entry behind it. Keeping differences lets
+  // a release pass a whole run of entries without visiting each one.
+  extra_passes: Size = 0,
+}
 
-pub type Lane<Item: Owned> { entries: Deque<Entry<Item>> }
+pub type Lane<Item: Owned> {
+  entries: Deque<Entry<Item>>,
+  // How many times the item at the front has been passed over by one that arrived after it.
+  pub readonly passes: Size = 0,
+}
 
 // The turn of the item at the front.
 pub fn Lane.turn(self) -> Size { @entries[0].turn }
+
+// Counts a pass against every entry that arrived before this turn.
+fn Lane.pass(edit self, turn: Size) {
+  var low: Size = 0, high = @entries.size
+  while low < high {
+    middle = (low + high) / 2
+    if @entries[middle].turn < turn { low = middle + 1 } else { high = middle }
+  }
+
+  if low == 0 { return }
+  @entries[low - 1].extra_passes += 1
+  @passes += 1
+}
+
+fn Lane.pop(edit self) -> Entry<Item> {
+  entry = @entries.pop_front() else panic("no lane is empty")
+  @passes -= entry.extra_passes
+  entry
+}
 
 pub type Backlog<Item: Owned> {
   // A lane's key is its tags, sorted and without repeats. No lane is empty.
@@ -45,11 +74,12 @@ pub fn Backlog.best_lane<Item: Owned, Rank: Ordered + Plain>(
   copy @lanes.key_at(at)
 }
 
-// Removes the item at the front of a lane.
+// Removes the item at the front of a lane, which passes over all the older items that are left.
 pub fn Backlog.pop(edit self, key: [Text]) -> Item {
   edit lane = @lanes[key]
-  entry = lane.entries.pop_front() else panic("no lane is empty")
+  entry = lane.pop()
   if lane.entries.is_empty() { _ = @lanes.swap_remove(key) }
+  for _, edit other in @lanes { other.pass(entry.turn) }
   @size -= 1
   take entry.item
 }

@@ -16,7 +16,23 @@ pub type Period = rules.Period
 pub type Mix = mix.Mix
 pub type MixError = mix.MixError
 
-pub data Policy { rules: List<Rule> = [], mix: Mix = Mix.any() }
+pub data Policy {
+  rules: List<Rule> = [],
+  mix: Mix = Mix.any(),
+  // An item is due once this many items that arrived after it have been released. It then goes next
+  // as soon as the hard rules allow. Without a maximum, an item can be passed over forever.
+  max_passes: Size? = none,
+  // These replace `max_passes` for the items with their tags. If several apply, the lowest does.
+  max_passes_by_tag: List<(Text, Size)> = [],
+}
+
+fn Policy.is_due(self, tags: [Text], passes: Size) -> Bool {
+  if @max_passes_by_tag.any(((tag, _)) => tags.has(tag)) {
+    @max_passes_by_tag.any(((tag, most)) => tags.has(tag) and passes >= most)
+  } else {
+    @max_passes is some(most) and passes >= most
+  }
+}
 
 // What to do when no item is permitted. The queue waits if that wouldn't help.
 pub table Fallback | may_relax: Bool | may_space: Bool {
@@ -39,13 +55,19 @@ pub type Step<Item: Owned> =
   | blocked
   | empty
 
-pub type Queue<Item: Owned> { backlog: Backlog<Item>, history: History, balance: Balance }
+pub type Queue<Item: Owned> {
+  policy: Policy,
+  backlog: Backlog<Item>,
+  history: History,
+  balance: Balance,
+}
 
 pub fn Queue.new(take policy: Policy) -> Queue<Item> {
   Queue {
     backlog: Backlog.new(),
     history: History.new(policy.rules),
     balance: Balance.new(policy.mix),
+    policy,
   }
 }
 
@@ -60,6 +82,7 @@ pub fn Queue.push(edit self, take item: Item, tags: [Text]) { @backlog.push(item
 pub fn Queue.next(edit self, now: Moment, fallback: Fallback = :relax) -> Step<Item> {
   if @backlog.lanes.is_empty() { return :empty }
 
+  if @oldest_due(now) is some(tags) { return @release(tags, now) }
   if @best_permitted(now) is some(tags) { return @release(tags, now) }
   if fallback.may_relax and @best_relaxed(now) is some(tags) { return @release(tags, now) }
 
@@ -72,6 +95,13 @@ pub fn Queue.next(edit self, now: Moment, fallback: Fallback = :relax) -> Step<I
   // A gap can be so long that it ends after the last time that a Moment can hold.
   until = Moment.checked_from_micros(@history.stamp(now).time.micros() + delay.micros())
   :wait(until else return :blocked)
+}
+
+fn Queue.oldest_due(self, now: Moment) -> List<Text>? {
+  @backlog.best_lane(
+    (_, lane) => lane.turn(),
+    (tags, lane) => @policy.is_due(tags, lane.passes) and @history.allows(tags, now, :hard_rules),
+  )
 }
 
 fn Queue.best_permitted(self, now: Moment) -> List<Text>? {
@@ -98,9 +128,9 @@ fn Queue.release(edit self, tags: [Text], now: Moment) -> Step<Item> {
 
 // How long it is until an item can be released, if need be after some spacers.
 fn Queue.shortest_delay(self, now: Moment, fallback: Fallback) -> Duration? {
-  delays = @backlog.lanes.filter_map((tags, _) => {
-    obstacles =
-      @history.obstacles(tags, now, if fallback.may_relax { :hard_rules } else { :all_rules })
+  delays = @backlog.lanes.filter_map((tags, lane) => {
+    may_relax = fallback.may_relax or @policy.is_due(tags, lane.passes)
+    obstacles = @history.obstacles(tags, now, if may_relax { :hard_rules } else { :all_rules })
     if obstacles.needs_releases and not fallback.may_space { none } else { obstacles.delay }
   })
 

@@ -176,3 +176,41 @@ test "a report names each rule and tag" {
   expect breaches.map(breach => "{breach}")
     == ["more than 1 of a in 3600s", "more than 1 of b in 3600s", "more than 1 of b in 2 releases"]
 }
+
+fn only(tag: Str) -> Mix { Mix.new(1, [(tag, 1)]) }
+
+test "an item goes next once it has been passed over its maximum number of times" {
+  expect order(Policy { mix: only("a") }, "b1 a2 a3 a4") == "a2 a3 a4 b1"
+  expect order(Policy { mix: only("a"), max_passes: 2 }, "b1 a2 a3 a4") == "a2 a3 b1 a4"
+  expect order(Policy { mix: only("a"), max_passes: 0 }, "b1 a2 a3 a4") == "b1 a2 a3 a4"
+}
+
+test "neither older items nor spacers pass an item over" {
+  policy = Policy { rules: [apart("a")], mix: only("a"), max_passes: 1 }
+  expect order(policy, "a1 a2 ab3 a4", :spacer) == "a1 _ a2 _ ab3 _ a4"
+  expect order(Policy { ..policy, rules: [] }, "a1 a2 b3 a4 a5") == "a1 a2 a4 b3 a5"
+}
+
+test "a due item breaks soft rules under every fallback, and that's reported" {
+  policy = Policy { rules: [Rule.at_most(1, :tag("a"), in_any: 9).soft()], max_passes: 1 }
+  expect order(policy, "a1 a2 b3 b4", each(Fallback.all)) == "a1 b3 a2!a b4"
+}
+
+test "a due item waits for the hard rules, and no longer" {
+  policy = Policy { rules: [Rule.at_most(1, :tag("a"), in_any: 4)], mix: only("b"), max_passes: 0 }
+  expect order(policy, "a1 a2 b3 b4 b5 b6") == "a1 b3 b4 b5 a2 b6"
+}
+
+test "the wait for a due item leaves out the soft rules" {
+  rules: List<Rule> = [Rule.gap(10m, :tag("a")), Rule.gap(1h, :tag("a")).soft()]
+  expect order(Policy { rules, max_passes: 1 }, "a1 a2 b3", :wait) == "a1 b3 until:10m"
+}
+
+test "the oldest due item goes first" {
+  expect order(Policy { mix: only("a"), max_passes: 1 }, "c1 b2 a3 a4") == "a3 c1 b2 a4"
+}
+
+test "a tag can raise or lower an item's maximum, and the lowest of its tags counts" {
+  policy = Policy { mix: only("a"), max_passes: 2, max_passes_by_tag: [("s", 3), ("f", 1)] }
+  expect order(policy, "s1 b2 fs3 a4 a5 a6") == "a4 fs3 b2 s1 a5 a6"
+}

@@ -17,7 +17,7 @@ MixError is Shown {
 }
 
 // The shares needn't add up to `out_of`, since an item may have several of these tags, or none.
-pub fn Mix.new(out_of: Count, shares: [(Str, Int)]) -> Mix fails MixError {
+pub fn Mix.new(out_of: Count, shares: [(Text, Int)]) -> Mix fails MixError {
   var mix = Mix { out_of, shares: Map() }
   for (tag, share) in shares {
     if not 0 <= share <= out_of { fail :share_out_of_range(tag) }

@@ -20,14 +20,16 @@ fn Enforced.includes(self, rule: Rule) -> Bool { self is :all_rules or not rule.
 
 pub type History {
   pub readonly rules: List<Rule>,
-  // Each tag's releases, oldest first.
+  // Each tag's releases, oldest first, less some that no rule can count any more.
   stamps: Map<Text, List<Stamp>>,
   position: Size,
   last_time: Moment?,
+  // The position at which to forget old releases again.
+  next_sweep: Int,
 }
 
 pub fn History.new(take rules: List<Rule>) -> History {
-  History { rules, stamps: Map(), position: 0, last_time: none }
+  History { rules, stamps: Map(), position: 0, last_time: none, next_sweep: 0 }
 }
 
 // The stamp that a release would get now. If the clock has been set back, time stands still until
@@ -41,6 +43,23 @@ pub fn History.record(edit self, tags: [Text], now: Moment) {
   for tag in tags { @stamps.get_or_insert(tag, []).push(stamp) }
   @position += 1
   @last_time = stamp.time
+  if @position >= @next_sweep { @sweep(@stamp(now)) }
+}
+
+// Forgets the releases that have left every window. The next sweep is as many releases away as
+// there are stamps left, so sweeping takes constant time for each release, on average.
+fn History.sweep(edit self, current: Stamp) {
+  var kept = 0
+  for tag, edit stamps in @stamps {
+    stamps.retain(stamp => {
+      @rules.any(rule => rule.scope.covers(tag) and share_window(rule.window, stamp, current))
+    })
+
+    kept += stamps.size
+  }
+
+  @stamps.retain((_, stamps) => not stamps.is_empty())
+  @next_sweep = @position + kept
 }
 
 // If releasing the tag now would break the rule, returns the earlier release that has to leave the

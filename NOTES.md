@@ -9,7 +9,8 @@
 - **Should other items be held back for an overdue one?** Here, they aren't, since SPEC.md has the
   queue wait only when nothing is permitted. So an item with two restricted tags can be passed over
   for as long as other items keep one tag or the other at its hard limit.
-- **Over what period is the mix measured?** Here, over all the items released so far.
+- **Over what period is the mix measured?** Here, over all the items released so far. So a kind
+  that has been missing makes up its shortfall in a bunch, unless the policy sets `max_catch_up`.
 
 ## Rules that must always hold
 1. A hard spacing rule is never broken.

@@ -34,11 +34,11 @@ pub fn Mix.any() -> Mix { Mix { out_of: 1, shares: Map() } }
 // `out_of`, which makes it a whole number, so that ties are exact.
 type Tally { share: Int, surplus: i128 }
 
-pub type Balance { out_of: Count, tallies: Map<Text, Tally> }
+pub type Balance { out_of: Count, max_catch_up: Count?, tallies: Map<Text, Tally> }
 
-pub fn Balance.new(mix: Mix) -> Balance {
+pub fn Balance.new(mix: Mix, max_catch_up: Count?) -> Balance {
   tallies = Map.of_pairs(mix.shares.map((tag, share) => (copy tag, Tally { share, surplus: 0 })))
-  Balance { out_of: mix.out_of, tallies }
+  Balance { out_of: mix.out_of, max_catch_up, tallies }
 }
 
 // Ranks a release by how far it would leave the mix from its target, which is the sum of the
@@ -59,5 +59,9 @@ pub fn Balance.record(edit self, tags: [Text]) {
   for tag, edit tally in @tallies {
     tally.surplus -= tally.share
     if tags.has(tag) { tally.surplus += @out_of }
+    if @max_catch_up is some(items) {
+      bound = i128(items) * @out_of
+      tally.surplus = max(-bound, min(tally.surplus, bound))
+    }
   }
 }

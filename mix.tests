@@ -10,7 +10,7 @@ test "a tag can't have two shares" {
 
 test "the largest shares don't overflow" {
   whole = Int.max_value()
-  var balance = Balance.new(Mix.new(whole, [("a", whole), ("b", 0)]))
+  var balance = Balance.new(Mix.new(whole, [("a", whole), ("b", 0)]), each(none, whole))
   for _ in 0..1000 { balance.record(["b"]) }
   expect balance.cost(["a"]) < balance.cost([]) < balance.cost(["b"])
 }

@@ -19,6 +19,9 @@ pub type MixError = mix.MixError
 pub data Policy {
   rules: List<Rule> = [],
   mix: Mix = Mix.any(),
+  // When a tag is more than this many items behind or ahead of its target, the rest is written off.
+  // Without it, a kind that has been missing for a long time makes all of that up in one bunch.
+  max_catch_up: Count? = none,
   // An item is due once this many items that arrived after it have been released. It then goes next
   // as soon as the hard rules allow. Without a maximum, an item can be passed over forever.
   max_passes: Size? = none,
@@ -66,7 +69,7 @@ pub fn Queue.new(take policy: Policy) -> Queue<Item> {
   Queue {
     backlog: Backlog.new(),
     history: History.new(policy.rules),
-    balance: Balance.new(policy.mix),
+    balance: Balance.new(policy.mix, policy.max_catch_up),
     policy,
   }
 }

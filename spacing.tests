@@ -214,3 +214,12 @@ test "a tag can raise or lower an item's maximum, and the lowest of its tags cou
   policy = Policy { mix: only("a"), max_passes: 2, max_passes_by_tag: [("s", 3), ("f", 1)] }
   expect order(policy, "s1 b2 fs3 a4 a5 a6") == "a4 fs3 b2 s1 a5 a6"
 }
+
+test "a shortage is made up in full, unless catching up is limited" {
+  limit: Count? = each(none, 1)
+  policy = Policy { mix: Mix.new(2, [("a", 1), ("b", 1)]), max_catch_up: limit }
+  var queue = queue_of(policy, "a a a a a a")
+  expect drain(edit queue) == "a a a a a a"
+  push_all(edit queue, "a a a b b b b b b")
+  expect drain(edit queue) == if limit is none { "b b b b b b a a a" } else { "b b a b a b a b b" }
+}

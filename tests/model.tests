@@ -1,7 +1,7 @@
 // Compares the queue with a slow model, which is written from SPEC.md and NOTES.md and calls none
 // of the package's code. It keeps every release, and tries every waiting item at every step.
 import random { Rng }
-import spacing { Breach, Fallback, Mix, Policy, Queue, Rule, Scope, Step, Window }
+import spacing { Breach, Count, Fallback, Mix, Policy, Queue, Rule, Scope, Step, Window }
 
 const all_tags: List<Text> = ["a", "b", "x:1", "x:2"]
 
@@ -15,6 +15,7 @@ data Model {
   rules: List<Rule>,
   out_of: Int,
   shares: List<(Text, Int)>,
+  max_catch_up: Count?,
   max_passes: Size?,
   max_passes_by_tag: List<(Text, Size)>,
   waiting: List<Waiting> = [],
@@ -56,10 +57,24 @@ fn Model.may_go(self, log: [Released], item: Waiting, time: Moment, may_relax: B
 
 // The sum of the squared differences between each tag's count and its target, after this item.
 fn Model.distance(self, item: Waiting) -> Int {
-  items = @log.filter(past => not past.is_spacer).map(past => past.tags) + [item.tags]
-  @shares.sum(
-    ((tag, share)) => (items.count(tags => tags.has(tag)) * @out_of - share * items.size).pow(2)
-  )
+  @shares.sum(((tag, share)) => {
+    change = if item.tags.has(tag) { @out_of - share } else { -share }
+    (@surplus(tag, share) + change).pow(2)
+  })
+}
+
+// How far a tag is ahead of its target, times out_of.
+fn Model.surplus(self, tag: Str, share: Int) -> Int {
+  var count = 0, total = 0, written_off = 0
+  for past in @log.filter(released => not released.is_spacer) {
+    total += 1
+    if past.tags.has(tag) { count += 1 }
+    limit = @max_catch_up else continue
+    surplus = count * @out_of - total * share - written_off
+    written_off += surplus.sign() * max(surplus.abs() - limit * @out_of, 0)
+  }
+
+  count * @out_of - total * share - written_off
 }
 
 fn Model.next(edit self, now: Moment, fallback: Fallback) -> Step<Int> {
@@ -112,6 +127,7 @@ fn random_model(edit rng: Rng) -> Model {
     rules: List.filled_by(rng.below(5), _ => random_rule(edit rng)),
     out_of,
     shares: all_tags.filter(_ => rng.below(2) == 0).map(tag => (copy tag, rng.below(out_of + 1))),
+    max_catch_up: if rng.below(2) == 0 { none } else { 1 + rng.below(3) },
     max_passes: if rng.below(4) == 0 { none } else { rng.below(9) },
     max_passes_by_tag: List.filled_by(
       rng.below(3),
@@ -124,6 +140,7 @@ fn queue_for(model: Model) -> Queue<Int> {
   Queue.new(Policy {
     rules: model.rules,
     mix: Mix.new(model.out_of, model.shares),
+    max_catch_up: model.max_catch_up,
     max_passes: model.max_passes,
     max_passes_by_tag: model.max_passes_by_tag,
   })

@@ -1,17 +1,24 @@
 // Remembers when each tag was released, and works out what the rules allow next.
 
-import ./rules { Breach, Rule, Window }
+part proofs/history
 
-// When something is released. Its position is the number of releases before it.
-pub data Stamp { position: Size, time: Moment }
+import ./releases {
+  Release, Stamp, count_within, has_no_repeats, is_about, is_no_later, is_within, would_break,
+}
+import ./rules { Breach, Rule, Window }
 
 // Whether two releases are close enough to fall in one window.
 fn share_window(window: Window, earlier: Stamp, later: Stamp) -> Bool {
+  claim result == is_within(window, earlier, later)
+
   match window {
     :releases(count) => later.position - earlier.position < count
     :time(period) => later.time - earlier.time < period
   }
 }
+
+const earliest_time =
+  Moment.checked_from_micros(-(1 << 59)) else panic("a Moment goes back this far")
 
 // Which of the rules an item has to keep.
 pub type Enforced = all_rules | hard_rules
@@ -23,34 +30,95 @@ pub type History {
   // Each tag's releases, oldest first, less some that no rule can count any more.
   stamps: Map<Text, List<Stamp>>,
   position: Size,
-  last_time: Moment?,
+  // The time of the last release, or at first the earliest time that there is.
+  last_time: Moment,
   // The position at which to forget old releases again.
   next_sweep: Int,
+  pub readonly log: ProofOnly<List<Release>>,
 }
+  claim @position == @log.size
+  claim every tag: Text {
+    stands_for(stamps_of(@stamps, tag), @log, @rules, tag, Stamp {
+      position: @position,
+      time: @last_time,
+    })
+  }
 
 pub fn History.new(take rules: List<Rule>) -> History {
-  History { rules, stamps: Map(), position: 0, last_time: none, next_sweep: 0 }
+  claim result.rules == old rules and result.log.size == 0
+
+  History {
+    rules,
+    stamps: Map(),
+    position: 0,
+    last_time: earliest_time,
+    next_sweep: 0,
+    log: proof_only([]),
+  }
 }
 
 // The stamp that a release would get now. If the clock has been set back, time stands still until
 // it catches up.
 pub fn History.stamp(self, now: Moment) -> Stamp {
-  Stamp { position: @position, time: max(now, @last_time else now) }
+  Stamp { position: @position, time: max(now, @last_time) }
 }
 
 pub fn History.record(edit self, tags: [Text], now: Moment) {
+  proved require has_no_repeats(tags)
+  claim @rules == old @rules
+  claim @log == old @log + [Release { tags, stamp: (old self).stamp(now) }]
+
   stamp = @stamp(now)
-  for tag in tags { @stamps.get_or_insert(tag, []).push(stamp) }
+  spec since = Stamp { position: @position, time: @last_time }
+  for at, tag in tags {
+    invariant every other: Text {
+      stamps_of(@stamps, other)
+        == if tags[..at].has(other) {
+          stamps_of(old @stamps, other) + [stamp]
+        } else {
+          stamps_of(old @stamps, other)
+        }
+    }
+
+    @stamps.get_or_insert(tag, []).push(stamp)
+  }
+
+  @log = proof_only(@log + [Release { tags, stamp }])
   @position += 1
   @last_time = stamp.time
-  if @position >= @next_sweep { @sweep(@stamp(now)) }
+  spec next = Stamp { position: @position, time: @last_time }
+  prove every tag: Text { stands_for(stamps_of(@stamps, tag), @log, @rules, tag, next) } by {
+    recording_is_safe(
+      stamps_of(old @stamps, tag),
+      old @log,
+      @rules,
+      tag,
+      since,
+      Release { tags, stamp },
+      next,
+    )
+  }
+
+  if @position >= @next_sweep { @sweep() }
 }
 
 // Forgets the releases that have left every window. The next sweep is as many releases away as
 // there are stamps left, so sweeping takes constant time for each release, on average.
-fn History.sweep(edit self, current: Stamp) {
+fn History.sweep(edit self) {
+  claim @rules == old @rules and @log == old @log
+
+  current = Stamp { position: @position, time: @last_time }
   var kept = 0
   for tag, edit stamps in @stamps {
+    invariant every other: Text {
+      stamps_of(@stamps, other)
+        == if _rest.has(other) {
+          stamps_of(old @stamps, other)
+        } else {
+          still_counted(stamps_of(old @stamps, other), @rules, other, current)
+        }
+    }
+
     stamps.retain(stamp => {
       @rules.any(rule => rule.scope.covers(tag) and share_window(rule.window, stamp, current))
     })
@@ -60,11 +128,30 @@ fn History.sweep(edit self, current: Stamp) {
 
   @stamps.retain((_, stamps) => not stamps.is_empty())
   @next_sweep = @position + kept
+  prove every tag: Text {
+    stamps_of(@stamps, tag) == still_counted(stamps_of(old @stamps, tag), @rules, tag, current)
+  }
+
+  prove every tag: Text {
+    stands_for(stamps_of(@stamps, tag), @log, @rules, tag, current)
+  } by {
+    sweeping_is_safe(stamps_of(old @stamps, tag), @log, @rules, tag, current)
+  }
 }
 
 // If releasing the tag now would break the rule, returns the earlier release that has to leave the
 // window first.
 fn History.blocker(self, rule: Rule, tag: Str, now: Moment) -> Stamp? {
+  proved require @rules.has(rule)
+  claim (result is not none) == would_break(@log, rule, tag, @stamp(now))
+
+  proof one_stamp_decides(
+    stamps_of(@stamps, tag),
+    Stamp { position: @position, time: @last_time },
+    rule.window,
+    @stamp(now),
+    rule.limit,
+  )
   if not rule.scope.covers(tag) { return none }
   stamps = try @stamps.get(tag)
   earlier = try stamps.get(stamps.size - rule.limit)
@@ -73,6 +160,12 @@ fn History.blocker(self, rule: Rule, tag: Str, now: Moment) -> Stamp? {
 
 // Whether an item with these tags can be released now.
 pub fn History.allows(self, tags: [Text], now: Moment, enforced: Enforced) -> Bool {
+  claim result == every rule in @rules {
+    every tag in tags {
+      if would_break(@log, rule, tag, @stamp(now)) { rule.is_soft and enforced is :hard_rules }
+    }
+  }
+
   @rules.all(
     rule => not enforced.includes(rule) or tags.all(tag => @blocker(rule, tag, now) is none)
   )
@@ -80,6 +173,13 @@ pub fn History.allows(self, tags: [Text], now: Moment, enforced: Enforced) -> Bo
 
 // The rules that an item with these tags would break if it were released now.
 pub fn History.breaches(self, tags: [Text], now: Moment) -> List<Breach> {
+  claim every breach: Breach {
+    result.has(breach)
+      == (@rules.has(breach.rule)
+        and tags.has(breach.tag)
+        and would_break(@log, breach.rule, breach.tag, @stamp(now)))
+  }
+
   var breaches = List<Breach>()
   for rule in @rules {
     for tag in tags {

@@ -1,0 +1,44 @@
+// A release, and what the rules mean for a log of them. The log and the spec functions exist only
+// for the claims, and are kept apart from the code that enforces the rules so as to check it.
+
+import ./rules { Rule, Scope, Window }
+
+// When something is released. Its position is the number of releases before it.
+pub data Stamp { position: Size, time: Moment }
+
+// A spacer is a release with no tags.
+pub data Release { tags: List<Text>, stamp: Stamp }
+
+pub spec fn is_about(scope: Scope, tag: Text) -> Bool {
+  match scope {
+    :tag(name) => name == tag
+    :prefix(start) => tag.starts_with(start)
+  }
+}
+
+// Whether a release is in the window that ends at `end`.
+pub spec fn is_within(window: Window, stamp: Stamp, end: Stamp) -> Bool {
+  match window {
+    :releases(count) => stamp.position + count > end.position
+    :time(period) => stamp.time.micros() + period.micros() > end.time.micros()
+  }
+}
+
+pub spec fn count_within(log: [Release], tag: Text, window: Window, end: Stamp) -> Int {
+  log.count(past => past.tags.has(tag) and is_within(window, past.stamp, end))
+}
+
+// Whether one more release of the tag, at this stamp, would be more than the rule allows.
+pub spec fn would_break(log: [Release], rule: Rule, tag: Text, stamp: Stamp) -> Bool {
+  is_about(rule.scope, tag) and count_within(log, tag, rule.window, stamp) + 1 > rule.limit
+}
+
+pub spec fn is_no_later(a: Stamp, b: Stamp) -> Bool {
+  a.position <= b.position and a.time <= b.time
+}
+
+pub spec fn has_no_repeats(tags: [Text]) -> Bool {
+  every j in 0..tags.size {
+    every i in 0..j { tags[i] != tags[j] }
+  }
+}

@@ -1,6 +1,8 @@
 // The items that are waiting. Those with identical tags share a lane, and only leave from its
 // front, so whatever picks the lane can't change their order.
 
+part proofs/backlog
+
 type Entry<Item: Owned> {
   item: Item,
   // The number of items that arrived before this one.
@@ -20,9 +22,16 @@ pub type Lane<Item: Owned> {
 pub fn Lane.turn(self) -> Size { @entries[0].turn }
 
 // Counts a pass against every entry that arrived before this turn.
-fn Lane.pass(edit self, turn: Size) {
+fn Lane.pass(edit self, turn: Size, released: ProofOnly<List<Size>>, arrivals: ProofOnly<Size>) {
+  proved require @is_sound(released, arrivals)
+  claim @is_sound(released + [turn], arrivals)
+  claim identical(@tickets(), (old self).tickets())
+
   var low: Size = 0, high = @entries.size
   while low < high {
+    invariant every i in 0..low { @entries[i].turn < turn }
+    invariant every i in high..@entries.size { @entries[i].turn >= turn }
+
     middle = (low + high) / 2
     if @entries[middle].turn < turn { low = middle + 1 } else { high = middle }
   }
@@ -32,7 +41,11 @@ fn Lane.pass(edit self, turn: Size) {
   @passes += 1
 }
 
-fn Lane.pop(edit self) -> Entry<Item> {
+fn Lane.pop(edit self, released: ProofOnly<List<Size>>, arrivals: ProofOnly<Size>) -> Entry<Item> {
+  proved require @is_sound(released, arrivals)
+  claim @is_sound(released, arrivals) and result.turn < arrivals
+  claim identical([(result.turn, result.item)] + @tickets(), (old self).tickets())
+
   entry = @entries.pop_front() else panic("no lane is empty")
   @passes -= entry.extra_passes
   entry
@@ -42,12 +55,31 @@ pub type Backlog<Item: Owned> {
   // A lane's key is its tags, sorted and without repeats. No lane is empty.
   pub readonly lanes: Map<List<Text>, Lane<Item>>,
   pub readonly size: Size,
-  arrivals: Size,
+  pub readonly arrivals: Size,
+  // The turns of the items that have left, in the order that they did.
+  pub readonly released: ProofOnly<List<Size>>,
+}
+  claim every turn in @released { turn < @arrivals }
+  claim every key, lane in @lanes {
+    is_lane_key(key) and lane.entries.size > 0 and lane.is_sound(@released, @arrivals)
+  }
+
+pub fn Backlog.new() -> Backlog<Item> {
+  claim result.lanes.size == 0 and result.released.size == 0
+
+  Backlog { lanes: Map(), size: 0, arrivals: 0, released: proof_only([]) }
 }
 
-pub fn Backlog.new() -> Backlog<Item> { Backlog { lanes: Map(), size: 0, arrivals: 0 } }
-
 pub fn Backlog.push(edit self, take item: Item, tags: [Text]) {
+  claim @arrivals == old @arrivals + 1 and @released == old @released
+  claim every key: List<Text> {
+    if key == lane_key(tags) {
+      identical(@tickets(key), (old self).tickets(key) + [(old @arrivals, old item)])
+    } else {
+      identical(@tickets(key), (old self).tickets(key))
+    }
+  }
+
   edit lane = @lanes.get_or_insert(lane_key(tags), Lane { entries: Deque() })
   lane.entries.push_back(Entry { item, turn: @arrivals })
   @arrivals += 1
@@ -76,16 +108,68 @@ pub fn Backlog.best_lane<Item: Owned, Rank: Ordered + Plain>(
 
 // Removes the item at the front of a lane, which passes over all the older items that are left.
 pub fn Backlog.pop(edit self, key: [Text]) -> Item {
+  proved require @lanes.has(key)
+  spec turn = (old @lanes)[key].turn()
+  claim @arrivals == old @arrivals and @released == old @released + [turn]
+  claim identical([(turn, result)] + @tickets(key), (old self).tickets(key))
+  claim every other: List<Text> {
+    other == key or identical(@tickets(other), (old self).tickets(other))
+  }
+
   edit lane = @lanes[key]
-  entry = lane.pop()
+  entry = lane.pop(@released, proof_only(@arrivals))
   if lane.entries.is_empty() { _ = @lanes.swap_remove(key) }
-  for _, edit other in @lanes { other.pass(entry.turn) }
+  spec before = @lanes
+  for _, edit other in @lanes {
+    invariant every each: List<Text> {
+      @lanes.has(each) == before.has(each)
+        and if @lanes.get(each) is some(after) {
+          identical(after.tickets(), before[each].tickets())
+            and after.is_sound(
+              if _rest.has(each) { @released } else { @released + [turn] },
+              @arrivals,
+            )
+        }
+    }
+
+    other.pass(entry.turn, @released, proof_only(@arrivals))
+  }
+
+  @released = proof_only(@released + [entry.turn])
   @size -= 1
   take entry.item
 }
 
 fn lane_key(tags: [Text]) -> List<Text> {
+  claim is_lane_key(result) and have_same_tags(result, tags)
+
   var key = tags.sorted()
   key.dedup()
   key
+}
+
+// The claims above are written in terms of these definitions, which are never compiled.
+
+// The turn and the item of each entry, from the front.
+pub spec fn Lane.tickets(self) -> [(Size, Item)] {
+  @entries.items().map(entry => (entry.turn, entry.item))
+}
+
+pub spec fn Backlog.tickets(self, key: [Text]) -> [(Size, Item)] {
+  if @lanes.get(key) is some(lane) { lane.tickets() } else { [] }
+}
+
+// How many items that arrived after this turn have been released.
+pub spec fn times_passed(turn: Int, released: [Size]) -> Int {
+  released.count(other => other > turn)
+}
+
+pub spec fn is_lane_key(tags: [Text]) -> Bool {
+  every j in 0..tags.size {
+    every i in 0..j { tags[i] < tags[j] }
+  }
+}
+
+pub spec fn have_same_tags(a: [Text], b: [Text]) -> Bool {
+  (every tag in a { b.has(tag) }) and every tag in b { a.has(tag) }
 }

@@ -71,16 +71,16 @@ pub fn Backlog.new() -> Backlog<Item> {
 }
 
 pub fn Backlog.push(edit self, take item: Item, tags: [Text]) {
-  claim @arrivals == old @arrivals + 1 and @released == old @released
-  claim every key: List<Text> {
-    if key == lane_key(tags) {
-      identical(@tickets(key), (old self).tickets(key) + [(old @arrivals, old item)])
-    } else {
-      identical(@tickets(key), (old self).tickets(key))
-    }
+  claim @has_pushed(old self, tags, old item)
+
+  key = lane_key(tags)
+  prove every other: List<Text> {
+    (other == key) == (is_lane_key(other) and have_same_tags(other, tags))
+  } by {
+    if is_lane_key(other) and have_same_tags(other, tags) { same_tags_share_a_lane(other, key) }
   }
 
-  edit lane = @lanes.get_or_insert(lane_key(tags), Lane { entries: Deque() })
+  edit lane = @lanes.get_or_insert(key, Lane { entries: Deque() })
   lane.entries.push_back(Entry { item, turn: @arrivals })
   @arrivals += 1
   @size += 1
@@ -95,6 +95,18 @@ pub fn Backlog.best_lane<Item: Owned, Rank: Ordered + Plain>(
 ) -> List<Text>? {
   var best: (Size, Rank)? = none
   for at in 0..@lanes.size {
+    invariant if best is some((chosen, rank)) {
+      chosen < at
+        and is_eligible(@lanes.key_at(chosen), @lanes.value_at(chosen))
+        and rank == rank_of(@lanes.key_at(chosen), @lanes.value_at(chosen))
+    }
+
+    invariant every i in 0..at {
+      if is_eligible(@lanes.key_at(i), @lanes.value_at(i)) {
+        best is some((_, rank)) and rank <= rank_of(@lanes.key_at(i), @lanes.value_at(i))
+      }
+    }
+
     key = @lanes.key_at(at)
     lane = @lanes.value_at(at)
     rank = rank_of(key, lane)
@@ -109,13 +121,9 @@ pub fn Backlog.best_lane<Item: Owned, Rank: Ordered + Plain>(
 // Removes the item at the front of a lane, which passes over all the older items that are left.
 pub fn Backlog.pop(edit self, key: [Text]) -> Item {
   proved require @lanes.has(key)
-  spec turn = (old @lanes)[key].turn()
-  claim @arrivals == old @arrivals and @released == old @released + [turn]
-  claim identical([(turn, result)] + @tickets(key), (old self).tickets(key))
-  claim every other: List<Text> {
-    other == key or identical(@tickets(other), (old self).tickets(other))
-  }
+  claim @has_popped(old self, key, result)
 
+  spec turn = @lanes[key].turn()
   edit lane = @lanes[key]
   entry = lane.pop(@released, proof_only(@arrivals))
   if lane.entries.is_empty() { _ = @lanes.swap_remove(key) }
@@ -157,6 +165,30 @@ pub spec fn Lane.tickets(self) -> [(Size, Item)] {
 
 pub spec fn Backlog.tickets(self, key: [Text]) -> [(Size, Item)] {
   if @lanes.get(key) is some(lane) { lane.tickets() } else { [] }
+}
+
+// The item is at the back of the lane for its tags, and every other item is where it was.
+pub spec fn Backlog.has_pushed(self, before: Backlog<Item>, tags: [Text], item: Item) -> Bool {
+  @arrivals == before.arrivals + 1 and @released == before.released and every key: List<Text> {
+    if is_lane_key(key) and have_same_tags(key, tags) {
+      identical(@tickets(key), before.tickets(key) + [(before.arrivals, item)])
+    } else {
+      identical(@tickets(key), before.tickets(key))
+    }
+  }
+}
+
+// The item has left the front of this lane, and every other item is where it was.
+pub spec fn Backlog.has_popped(self, before: Backlog<Item>, key: [Text], item: Item) -> Bool {
+  tickets = before.tickets(key)
+  tickets.size > 0
+    and identical(tickets[0].1, item)
+    and identical(@tickets(key), tickets[1..])
+    and (every other: List<Text> {
+      other == key or identical(@tickets(other), before.tickets(other))
+    })
+    and @released == before.released + [tickets[0].0]
+    and @arrivals == before.arrivals
 }
 
 // How many items that arrived after this turn have been released.

@@ -37,6 +37,8 @@ pub type History {
   pub readonly log: ProofOnly<List<Release>>,
 }
   claim @position == @log.size
+  claim every at, release in @log { release.stamp.position == at }
+  claim @last_time == if @log.last() is some(last) { last.stamp.time } else { earliest_time }
   claim every tag: Text {
     stands_for(stamps_of(@stamps, tag), @log, @rules, tag, Stamp {
       position: @position,
@@ -60,6 +62,9 @@ pub fn History.new(take rules: List<Rule>) -> History {
 // The stamp that a release would get now. If the clock has been set back, time stands still until
 // it catches up.
 pub fn History.stamp(self, now: Moment) -> Stamp {
+  claim result.position == @log.size
+  claim result.time == if @log.last() is some(last) { max(now, last.stamp.time) } else { now }
+
   Stamp { position: @position, time: max(now, @last_time) }
 }
 

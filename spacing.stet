@@ -2,9 +2,12 @@
 
 pub module
 
-import ./backlog { Backlog }
+part promises, proofs/spacing
+
+import ./backlog { Backlog, times_passed }
 import ./history { History }
 import ./mix { Balance }
+import ./releases { Release, Stamp, count_within, is_about, is_no_later, is_within, would_break }
 import ./rules
 
 pub type Rule = rules.Rule
@@ -30,6 +33,8 @@ pub data Policy {
 }
 
 fn Policy.is_due(self, tags: [Text], passes: Size) -> Bool {
+  claim result == @has_reached_maximum(tags, passes)
+
   if @max_passes_by_tag.any(((tag, _)) => tags.has(tag)) {
     @max_passes_by_tag.any(((tag, most)) => tags.has(tag) and passes >= most)
   } else {
@@ -64,8 +69,13 @@ pub type Queue<Item: Owned> {
   history: History,
   balance: Balance,
 }
+  claim @history.rules == @policy.rules
+  claim keeps_hard_rules(@history.log, @policy.rules)
 
 pub fn Queue.new(take policy: Policy) -> Queue<Item> {
+  claim identical(result.policy, old policy)
+  claim result.backlog.lanes.size == 0 and result.history.log.size == 0
+
   Queue {
     backlog: Backlog.new(),
     history: History.new(policy.rules),
@@ -78,12 +88,32 @@ pub fn Queue.new(take policy: Policy) -> Queue<Item> {
 pub fn Queue.size(self) -> Size { @backlog.size }
 
 // Adds an item. The order of its tags doesn't matter, and nor do repeats.
-pub fn Queue.push(edit self, take item: Item, tags: [Text]) { @backlog.push(item, tags) }
+pub fn Queue.push(edit self, take item: Item, tags: [Text]) {
+  claim @backlog.has_pushed(old @backlog, tags, old item)
+  claim identical(self, Queue { ..old self, backlog: @backlog })
+
+  @backlog.push(item, tags)
+}
 
 // Releases the next item, or says what to do instead. An item or a spacer counts as released at
 // `now`, and any other answer leaves the queue as it was.
 pub fn Queue.next(edit self, now: Moment, fallback: Fallback = :relax) -> Step<Item> {
+  claim identical(@policy, old @policy)
+  claim (result is :empty) == (old @backlog).lanes.is_empty()
+  claim @accounts_for(old self, now, result)
+  claim (old self).reports_breaches(@last_tags(), now, result)
+  claim @serves_overdue(old self, now, result)
+  claim @avoids_fallback(old self, now, result)
+
   if @backlog.lanes.is_empty() { return :empty }
+
+  prove every tags, lane in @backlog.lanes {
+    every ticket in lane.tickets() {
+      lane.turn() <= ticket.0 and if @is_overdue(tags, ticket.0) { @is_overdue(tags, lane.turn()) }
+    }
+  } by {
+    older_is_due_first(@policy, tags, @backlog.released, lane.turn(), ticket.0)
+  }
 
   if @oldest_due(now) is some(tags) { return @release(tags, now) }
   if @best_permitted(now) is some(tags) { return @release(tags, now) }
@@ -91,6 +121,11 @@ pub fn Queue.next(edit self, now: Moment, fallback: Fallback = :relax) -> Step<I
 
   delay = @shortest_delay(now, fallback) else return :blocked
   if delay == 0s {
+    proof allowed_release_keeps_hard_rules(@history.log, @policy.rules, Release {
+      tags: [],
+      stamp: @history.stamp(now),
+    })
+
     @history.record([], now)
     return :spacer
   }
@@ -101,6 +136,18 @@ pub fn Queue.next(edit self, now: Moment, fallback: Fallback = :relax) -> Step<I
 }
 
 fn Queue.oldest_due(self, now: Moment) -> List<Text>? {
+  claim if result is some(tags) {
+    @backlog.lanes.get(tags) is some(lane)
+      and @is_overdue(tags, lane.turn())
+      and @hard_rules_allow(tags, now)
+  }
+
+  claim every tags, lane in @backlog.lanes {
+    if @is_overdue(tags, lane.turn()) and @hard_rules_allow(tags, now) {
+      result is some(chosen) and @backlog.lanes[chosen].turn() <= lane.turn()
+    }
+  }
+
   @backlog.best_lane(
     (_, lane) => lane.turn(),
     (tags, lane) => @policy.is_due(tags, lane.passes) and @history.allows(tags, now, :hard_rules),
@@ -108,6 +155,12 @@ fn Queue.oldest_due(self, now: Moment) -> List<Text>? {
 }
 
 fn Queue.best_permitted(self, now: Moment) -> List<Text>? {
+  claim if result is some(tags) {
+    @backlog.lanes.has(tags) and @all_rules_allow(tags, now)
+  } else {
+    every tags, _ in @backlog.lanes { not @all_rules_allow(tags, now) }
+  }
+
   @backlog.best_lane(
     (tags, lane) => (@balance.cost(tags), lane.turn()),
     (tags, _) => @history.allows(tags, now, :all_rules),
@@ -115,6 +168,8 @@ fn Queue.best_permitted(self, now: Moment) -> List<Text>? {
 }
 
 fn Queue.best_relaxed(self, now: Moment) -> List<Text>? {
+  claim if result is some(tags) { @backlog.lanes.has(tags) and @hard_rules_allow(tags, now) }
+
   @backlog.best_lane(
     (tags, lane) => (@history.breaches(tags, now).size, @balance.cost(tags), lane.turn()),
     (tags, _) => @history.allows(tags, now, :hard_rules),
@@ -122,6 +177,18 @@ fn Queue.best_relaxed(self, now: Moment) -> List<Text>? {
 }
 
 fn Queue.release(edit self, tags: [Text], now: Moment) -> Step<Item> {
+  proved require @backlog.lanes.has(tags) and @hard_rules_allow(tags, now)
+  claim identical(@policy, old @policy)
+  claim result.has_item() and @accounts_for(old self, now, result)
+  claim @last_tags() == tags and @last_turn() == (old @backlog).lanes[tags].turn()
+  claim (old self).reports_breaches(tags, now, result)
+  claim if (old self).all_rules_allow(tags, now) { result is :item(_) }
+
+  proof allowed_release_keeps_hard_rules(@history.log, @policy.rules, Release {
+    tags,
+    stamp: @history.stamp(now),
+  })
+
   breaches = @history.breaches(tags, now)
   @history.record(tags, now)
   @balance.record(tags)

@@ -1,0 +1,116 @@
+// What the queue's claims mean. None of this is compiled.
+
+part of spacing
+
+// No window, wherever it ends, has more of a tag than a hard rule allows.
+spec fn keeps_hard_rules(log: [Release], rules: [Rule]) -> Bool {
+  opaque
+  every rule in rules {
+    every tag: Text {
+      every end: Stamp {
+        if not rule.is_soft and is_about(rule.scope, tag) {
+          count_up_to(log, tag, rule.window, end) <= rule.limit
+        }
+      }
+    }
+  }
+}
+
+spec fn count_up_to(log: [Release], tag: Text, window: Window, end: Stamp) -> Int {
+  log.count(
+    past => past.tags.has(tag)
+      and is_no_later(past.stamp, end)
+      and is_within(window, past.stamp, end)
+  )
+}
+
+// Whether releasing these tags now would break this rule for this tag.
+spec fn Queue.would_breach(self, tags: [Text], now: Moment, breach: Breach) -> Bool {
+  @policy.rules.has(breach.rule)
+    and tags.has(breach.tag)
+    and would_break(@history.log, breach.rule, breach.tag, @history.stamp(now))
+}
+
+spec fn Queue.hard_rules_allow(self, tags: [Text], now: Moment) -> Bool {
+  every rule in @policy.rules {
+    every tag in tags {
+      rule.is_soft or not would_break(@history.log, rule, tag, @history.stamp(now))
+    }
+  }
+}
+
+spec fn Queue.all_rules_allow(self, tags: [Text], now: Moment) -> Bool {
+  every rule in @policy.rules {
+    every tag in tags {
+      not would_break(@history.log, rule, tag, @history.stamp(now))
+    }
+  }
+}
+
+// An item is still within its limit if it's below each maximum that applies to it.
+spec fn Policy.has_reached_maximum(self, tags: [Text], passes: Int) -> Bool {
+  own = @max_passes_by_tag.filter(entry => tags.has(entry.0))
+  if own.size > 0 {
+    return not every entry in own { passes < entry.1 }
+  }
+
+  @max_passes is some(most) and not passes < most
+}
+
+spec fn Queue.is_overdue(self, tags: [Text], turn: Int) -> Bool {
+  @policy.has_reached_maximum(tags, times_passed(turn, @backlog.released))
+}
+
+// The tags of the last release, and the turn of the last item that was released.
+spec fn Queue.last_tags(self) -> [Text] {
+  if @history.log.last() is some(last) { last.tags } else { [] }
+}
+
+spec fn Queue.last_turn(self) -> Int { @backlog.released.last() else -1 }
+
+spec fn Step.has_item(self) -> Bool { self is :item(_) | :relaxed(_, _) }
+
+// An item comes from the front of its lane, and is logged with that lane's tags. A spacer is logged
+// with none, and any other answer changes nothing.
+spec fn Queue.accounts_for(self, before: Queue<Item>, now: Moment, step: Step<Item>) -> Bool {
+  tags = @last_tags()
+  is_logged =
+    @history.log == before.history.log + [Release { tags, stamp: before.history.stamp(now) }]
+  match step {
+    :item(item) | :relaxed(item, _) => is_logged and @backlog.has_popped(before.backlog, tags, item)
+    :spacer => is_logged and tags.size == 0 and identical(@backlog, before.backlog)
+    :wait(_) | :blocked | :empty => identical(self, before)
+  }
+}
+
+spec fn Queue.reports_breaches(self, tags: [Text], now: Moment, step: Step<Item>) -> Bool {
+  match step {
+    :item(_) => @all_rules_allow(tags, now)
+    :relaxed(_, breaches) => breaches.size > 0
+      and every breach: Breach { breaches.has(breach) == @would_breach(tags, now, breach) }
+    else => true
+  }
+}
+
+// If the hard rules allow an overdue item, wherever it is in its lane, then that item goes, or an
+// older one that's overdue too.
+spec fn Queue.serves_overdue(self, before: Queue<Item>, now: Moment, step: Step<Item>) -> Bool {
+  every tags, lane in before.backlog.lanes {
+    every ticket in lane.tickets() {
+      if before.is_overdue(tags, ticket.0) and before.hard_rules_allow(tags, now) {
+        step.has_item()
+          and @last_turn() <= ticket.0
+          and before.is_overdue(@last_tags(), @last_turn())
+      }
+    }
+  }
+}
+
+// While some item is permitted, the queue releases one, and relaxes a rule only for an overdue one.
+spec fn Queue.avoids_fallback(self, before: Queue<Item>, now: Moment, step: Step<Item>) -> Bool {
+  every tags, _ in before.backlog.lanes {
+    if before.all_rules_allow(tags, now) {
+      step is :item(_) or (step is :relaxed(_, _) and before.is_overdue(@last_tags(), @last_turn()))
+    }
+  }
+}

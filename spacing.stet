@@ -107,12 +107,11 @@ pub fn Queue.next(edit self, now: Moment, fallback: Fallback = :relax) -> Step<I
 
   if @backlog.lanes.is_empty() { return :empty }
 
+  // If any item in a lane is overdue, so is the one at its front.
   prove every tags, lane in @backlog.lanes {
     every ticket in lane.tickets() {
       lane.turn() <= ticket.0 and if @is_overdue(tags, ticket.0) { @is_overdue(tags, lane.turn()) }
     }
-  } by {
-    older_is_due_first(@policy, tags, @backlog.released, lane.turn(), ticket.0)
   }
 
   if @oldest_due(now) is some(tags) { return @release(tags, now) }

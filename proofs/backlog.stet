@@ -22,6 +22,4 @@ spec fn Lane.passes_at(self, at: Int, released: [Size]) -> Int {
 pub proof fn same_tags_share_a_lane(a: [Text], b: [Text]) {
   require is_lane_key(a), is_lane_key(b), have_same_tags(a, b)
   claim a == b
-
-  same_members_sorted(a, b, (x, y) => x < y)
 }

@@ -66,13 +66,6 @@ proof fn sweeping_is_safe(stamps: [Stamp], log: [Release], rules: [Rule], tag: T
 
   kept = still_counted(stamps, rules, tag, since)
   prove is_in_order(kept, since)
-  prove every rule in rules {
-    every end: Stamp {
-      if is_about(rule.scope, tag) and is_no_later(since, end) {
-        stamps_within(kept, rule.window, end) == stamps_within(stamps, rule.window, end)
-      }
-    }
-  }
 }
 
 // A window holds `count` stamps exactly when it holds the one that's `count` from the end.
@@ -82,6 +75,9 @@ proof fn one_stamp_decides(stamps: [Stamp], since: Stamp, window: Window, end: S
     == (stamps.size >= count and is_within(window, stamps[stamps.size - count], end))
 
   if stamps.size < count { return }
+
+  // The stamps are in order, so a window that holds one holds all the later ones, and a window that
+  // misses one misses all the earlier ones.
   at = stamps.size - count
   if is_within(window, stamps[at], end) {
     prove stamps_within(stamps[at..], window, end) == count

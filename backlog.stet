@@ -59,6 +59,7 @@ pub type Backlog<Item: Owned> {
   // The turns of the items that have left, in the order that they did.
   pub readonly released: ProofOnly<List<Size>>,
 }
+  claim @size == @lanes.map((_, lane) => lane.entries.size).sum()
   claim every turn in @released { turn < @arrivals }
   claim every key, lane in @lanes {
     is_lane_key(key) and lane.entries.size > 0 and lane.is_sound(@released, @arrivals)
@@ -139,6 +140,8 @@ pub fn Backlog.pop(edit self, key: [Text]) -> Item {
             )
         }
     }
+
+    invariant @lanes.map((_, each) => each.entries.size).sum() == @size - 1
 
     other.pass(entry.turn, @released, proof_only(@arrivals))
   }

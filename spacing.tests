@@ -223,3 +223,50 @@ test "a shortage is made up in full, unless catching up is limited" {
   push_all(edit queue, "a a a b b b b b b")
   expect drain(edit queue) == if limit is none { "b b b b b b a a a" } else { "b b a b a b a b b" }
 }
+
+test "rules hold at both ends of the calendar" {
+  earliest = Moment.epoch() - Duration.from_ms(Int.max_value())
+  latest = Moment.epoch() + Duration.from_ms(Int.max_value())
+  var queue = queue_of(Policy { rules: [Rule.gap(1h, :tag("a"))] }, "a1 a2 a3")
+  expect queue.next(earliest) == :item("a1") and queue.next(earliest) == :wait(earliest + 1h)
+  expect queue.next(latest) == :item("a2") and queue.next(latest) == :blocked
+}
+
+test "the largest limit and the longest window work like any others" {
+  most = Int.max_value()
+  expect order(Policy { rules: [Rule.at_most(most, :tag("a"), in_any: most)] }, "a1 a2") == "a1 a2"
+  expect order(Policy { rules: [Rule.at_most(1, :tag("a"), in_any: most)] }, "a1 a2 b3")
+    == "a1 b3 blocked"
+}
+
+// See the open questions in NOTES.md.
+test "other items aren't held back for a due one that they keep blocking" {
+  policy = Policy { rules: [apart("a"), apart("b")], max_passes: 0 }
+  expect order(policy, "a1 ab2 b3 a4 b5 c6") == "a1 b3 a4 b5 c6 ab2"
+}
+
+unique type Ticket { number: Int }
+
+test "an item needn't be one that can be copied" {
+  var queue = Queue<Ticket>.new(Policy {})
+  queue.push(Ticket { number: 7 }, [])
+  expect queue.next(start) is :item(ticket) and ticket.number == 7
+}
+
+test "a long backlog stays in order, and no item slips further than it may" {
+  policy = Policy { mix: Mix.new(2, [("a", 1), ("b", 1)]), max_passes: 100 }
+  var queue = Queue<Int>.new(policy), last_a = -1, last_b = 24_999
+  for turn in 0..50_000 {
+    queue.push(turn, [if turn < 25_000 { "a" } else { "b" }])
+  }
+
+  for place in 0..50_000 {
+    :item(turn) = queue.next(start) else panic("there are no rules to hold an item back")
+    expect place <= turn + 100
+    edit last = if turn < 25_000 { last_a } else { last_b }
+    expect turn == last + 1
+    last = turn
+  }
+
+  expect queue.next(start) == :empty
+}

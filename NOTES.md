@@ -21,3 +21,16 @@
 5. Unless an item is due, I get the permitted item that keeps the mix closest to my target.
 6. The queue only waits, emits a spacer or relaxes a rule for an item that isn't due when no item is
    permitted.
+
+## Other rules
+- Closest to target means the least sum of squares of how many items each tag in the mix is ahead or
+  behind. A tie goes to the item that arrived first.
+- Among items with equally few breaches, the mix decides, and then arrival. A rule that's broken for
+  two tags is two breaches.
+- Spacers don't count toward the mix, and an empty queue never emits one.
+- The mix never holds back an item, even one whose share is 0, when there's nothing better.
+- Tags are compared byte for byte. Their order on an item doesn't matter, and nor do repeats.
+- A time that's earlier than the last release counts as the time of that release, so setting the
+  clock back never shortens a gap.
+- If a wait would end after the last time that a Moment can hold, the answer is `:blocked`.
+- A mix is refused if a share is negative or more than the whole, or if a tag has two shares.

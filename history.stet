@@ -38,6 +38,9 @@ pub type History {
 }
   claim @position == @log.size
   claim every at, release in @log { release.stamp.position == at }
+  claim every j in 0..@log.size {
+    every i in 0..j { @log[i].stamp.time <= @log[j].stamp.time }
+  }
   claim @last_time == if @log.last() is some(last) { last.stamp.time } else { earliest_time }
   claim every tag: Text {
     stands_for(stamps_of(@stamps, tag), @log, @rules, tag, Stamp {

@@ -29,19 +29,32 @@ Breach is Shown {
 
 // At most `limit` items with the tag in any `in_any` releases in a row.
 pub fn Rule.at_most(limit: Count, take scope: Scope, in_any: Count) -> Rule {
+  claim result == Rule { limit, scope: old scope, window: :releases(in_any), is_soft: false }
+
   Rule { limit, scope, window: :releases(in_any) }
 }
 
 // At most `limit` items with the tag in any period of this length.
 pub fn Rule.rate(limit: Count, take scope: Scope, per: Period) -> Rule {
+  claim result == Rule { limit, scope: old scope, window: :time(per), is_soft: false }
+
   Rule { limit, scope, window: :time(per) }
 }
 
 // At least this long between two items with the tag.
-pub fn Rule.gap(period: Period, take scope: Scope) -> Rule { Rule.rate(1, scope, period) }
+pub fn Rule.gap(period: Period, take scope: Scope) -> Rule {
+  claim result == Rule { limit: 1, scope: old scope, window: :time(period), is_soft: false }
+
+  Rule.rate(1, scope, period)
+}
 
 // The same rule, but one that the queue may relax. A rule is hard unless it's made soft.
-pub fn Rule.soft(take self) -> Rule { Rule { ..self, is_soft: true } }
+pub fn Rule.soft(take self) -> Rule {
+  claim result.is_soft
+  claim result.limit == old @limit and result.scope == old @scope and result.window == old @window
+
+  Rule { ..self, is_soft: true }
+}
 
 pub fn Scope.covers(self, tag: Str) -> Bool {
   match self {

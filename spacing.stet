@@ -2,7 +2,7 @@
 
 pub module
 
-part promises, proofs/spacing
+part laws, promises, proofs/spacing
 
 import ./backlog { Backlog, times_passed }
 import ./history { History }

@@ -19,7 +19,11 @@ pub type Lane<Item: Owned> {
 }
 
 // The turn of the item at the front.
-pub fn Lane.turn(self) -> Size { @entries[0].turn }
+pub fn Lane.turn(self) -> Size {
+  claim result == @tickets()[0].0
+
+  @entries[0].turn
+}
 
 // Counts a pass against every entry that arrived before this turn.
 fn Lane.pass(edit self, turn: Size, released: ProofOnly<List<Size>>, arrivals: ProofOnly<Size>) {

@@ -18,8 +18,14 @@ MixError is Shown {
 
 // The shares needn't add up to `out_of`, since an item may have several of these tags, or none.
 pub fn Mix.new(out_of: Count, shares: [(Text, Int)]) -> Mix fails MixError {
+  claim succeeds == is_valid_mix(out_of, shares)
+  claim if succeeds { result.out_of == out_of and result.targets() == shares }
+
   var mix = Mix { out_of, shares: Map() }
-  for (tag, share) in shares {
+  for at, (tag, share) in shares {
+    invariant mix.out_of == out_of and mix.targets() == shares[..at]
+    invariant is_valid_mix(out_of, shares[..at])
+
     if not 0 <= share <= out_of { fail :share_out_of_range(tag) }
     if mix.shares.put(tag, share) is not none { fail :repeated_tag(tag) }
   }
@@ -28,7 +34,11 @@ pub fn Mix.new(out_of: Count, shares: [(Text, Int)]) -> Mix fails MixError {
 }
 
 // A mix with no targets, which prefers no item to any other.
-pub fn Mix.any() -> Mix { Mix { out_of: 1, shares: Map() } }
+pub fn Mix.any() -> Mix {
+  claim result.targets().size == 0
+
+  Mix { out_of: 1, shares: Map() }
+}
 
 // A surplus is how many more items have had the tag than its share comes to. It's multiplied by
 // `out_of`, which makes it a whole number, so that ties are exact.
@@ -63,5 +73,18 @@ pub fn Balance.record(edit self, tags: [Text]) {
       bound = i128(items) * @out_of
       tally.surplus = max(-bound, min(tally.surplus, bound))
     }
+  }
+}
+
+// The claims above are written in terms of these definitions, which are never compiled.
+
+// Each tag with its share.
+spec fn Mix.targets(self) -> [(Text, Int)] {
+  @shares.entry_list().map(entry => (entry.key, entry.value))
+}
+
+spec fn is_valid_mix(out_of: Int, shares: [(Text, Int)]) -> Bool {
+  every j in 0..shares.size {
+    0 <= shares[j].1 <= out_of and every i in 0..j { shares[i].0 != shares[j].0 }
   }
 }

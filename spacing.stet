@@ -85,7 +85,11 @@ pub fn Queue.new(take policy: Policy) -> Queue<Item> {
 }
 
 // The number of items that are waiting.
-pub fn Queue.size(self) -> Size { @backlog.size }
+pub fn Queue.size(self) -> Size {
+  claim result == @backlog.lanes.map((_, lane) => lane.tickets().size).sum()
+
+  @backlog.size
+}
 
 // Adds an item. The order of its tags doesn't matter, and nor do repeats.
 pub fn Queue.push(edit self, take item: Item, tags: [Text]) {

@@ -1,5 +1,8 @@
 // The target mix, and how far the releases so far have strayed from it.
 
+part proofs/mix
+
+import ./releases { has_no_repeats }
 import ./rules { Count }
 
 // Each tag's share of the items, as so many out of every `out_of`.
@@ -44,11 +47,30 @@ pub fn Mix.any() -> Mix {
 // `out_of`, which makes it a whole number, so that ties are exact.
 type Tally { share: Int, surplus: i128 }
 
-pub type Balance { out_of: Count, max_catch_up: Count?, tallies: Map<Text, Tally> }
+pub type Balance {
+  out_of: Count,
+  pub readonly max_catch_up: Count?,
+  tallies: Map<Text, Tally>,
+  pub readonly mix: ProofOnly<Mix>,
+  // The tags of each item that has been released.
+  pub readonly items: ProofOnly<List<List<Text>>>,
+}
+  claim @out_of == @mix.out_of
+  claim every tag: Text {
+    if @tallies.get(tag) is some(tally) {
+      @mix.shares.get(tag) == tally.share
+        and tally.surplus == surplus(@items, tag, tally.share, @out_of, @max_catch_up)
+    } else {
+      not @mix.shares.has(tag)
+    }
+  }
 
 pub fn Balance.new(mix: Mix, max_catch_up: Count?) -> Balance {
+  claim identical(result.mix, mix) and result.max_catch_up == max_catch_up
+  claim result.items.size == 0
+
   tallies = Map.of_pairs(mix.shares.map((tag, share) => (copy tag, Tally { share, surplus: 0 })))
-  Balance { out_of: mix.out_of, max_catch_up, tallies }
+  Balance { out_of: mix.out_of, max_catch_up, tallies, mix: proof_only(mix), items: proof_only([]) }
 }
 
 // Ranks a release by how far it would leave the mix from its target, which is the sum of the
@@ -56,8 +78,18 @@ pub fn Balance.new(mix: Mix, max_catch_up: Count?) -> Balance {
 // For the item's own tags it then adds `out_of`, so the square grows by out_of * (2s + out_of).
 // Nothing else depends on the item, so the other tags and the common factor are left out.
 pub fn Balance.cost(self, tags: [Text]) -> i128 {
+  claim if has_no_repeats(tags) {
+    @distance_after(tags) == @distance_after([]) + @out_of * result
+  }
+
   var cost: i128 = 0
-  for tag in tags {
+  for at, tag in tags {
+    invariant if has_no_repeats(tags) {
+      @distance_after(tags[..at]) == @distance_after([]) + @out_of * cost
+    }
+
+    proof one_more_tag(self, tags[..at], tag)
+    prove tags[..at + 1] == tags[..at] + [tag]
     tally = @tallies.get(tag) else continue
     cost += 2 * (tally.surplus - tally.share) + @out_of
   }
@@ -66,6 +98,10 @@ pub fn Balance.cost(self, tags: [Text]) -> i128 {
 }
 
 pub fn Balance.record(edit self, tags: [Text]) {
+  claim identical(@mix, old @mix) and @max_catch_up == old @max_catch_up
+  claim @items == old @items + [tags]
+
+  @items = proof_only(@items + [tags])
   for tag, edit tally in @tallies {
     tally.surplus -= tally.share
     if tags.has(tag) { tally.surplus += @out_of }
@@ -74,6 +110,24 @@ pub fn Balance.record(edit self, tags: [Text]) {
       tally.surplus = max(-bound, min(tally.surplus, bound))
     }
   }
+}
+
+// Of two kinds, the one that's short of its share is always closer to target than one that has had
+// more than its share. Both shares include the item that's about to be released.
+pub proof fn shortage_is_preferred(balance: Balance, short: Text, plentiful: Text) {
+  require balance.max_catch_up is none
+
+  spec mix = balance.mix
+  spec total = balance.items.size + 1
+  claim if mix.shares.get(short) is some(share)
+      and balance.items.count(tags => tags.has(short)) * mix.out_of < total * share
+      and mix.shares.get(plentiful) is some(other_share)
+      and balance.items.count(tags => tags.has(plentiful)) * mix.out_of >= total * other_share {
+    balance.distance_after([short]) < balance.distance_after([plentiful])
+  }
+
+  one_more_tag(balance, [], short)
+  one_more_tag(balance, [], plentiful)
 }
 
 // The claims above are written in terms of these definitions, which are never compiled.
@@ -88,3 +142,39 @@ spec fn is_valid_mix(out_of: Int, shares: [(Text, Int)]) -> Bool {
     0 <= shares[j].1 <= out_of and every i in 0..j { shares[i].0 != shares[j].0 }
   }
 }
+
+// How far these items have put a tag ahead of its share, times `out_of`. After each item, whatever
+// is beyond `max_catch_up` is written off.
+spec fn surplus(
+  items: [List<Text>],
+  tag: Text,
+  share: Int,
+  out_of: Int,
+  max_catch_up: Count?,
+) -> Int {
+  claim if max_catch_up is some(most) {
+    out_of < 0 or -most * out_of <= result <= most * out_of
+  } else {
+    result == items.count(tags => tags.has(tag)) * out_of - items.size * share
+  }
+
+  last = items.last() else return 0
+  before = surplus(items[..items.size - 1], tag, share, out_of, max_catch_up)
+  after = before + (if last.has(tag) { out_of } else { 0 }) - share
+  most = max_catch_up else return after
+  if after > most * out_of { most * out_of } else { max(after, -most * out_of) }
+}
+
+// How far the mix would be from its target after one more item with these tags. That's the sum of
+// the squares of the surpluses, before any of them is written off.
+pub spec fn Balance.distance_after(self, tags: [Text]) -> Int {
+  opaque
+  @mix.targets().sum(((tag, share)) => square(@surplus_after(tags, tag, share)))
+}
+
+spec fn Balance.surplus_after(self, tags: [Text], tag: Text, share: Int) -> Int {
+  before = surplus(@items, tag, share, @mix.out_of, @max_catch_up)
+  before + (if tags.has(tag) { @mix.out_of } else { 0 }) - share
+}
+
+spec fn square(n: Int) -> Int { n * n }

@@ -103,24 +103,32 @@ pub fn Backlog.best_lane<Item: Owned, Rank: Ordered + Plain>(
     invariant if best is some((chosen, rank)) {
       chosen < at
         and is_eligible(@lanes.key_at(chosen), @lanes.value_at(chosen))
-        and rank == rank_of(@lanes.key_at(chosen), @lanes.value_at(chosen))
+        and rank == @rank_at(chosen, rank_of)
     }
 
+    // A rank's claims only apply to a call that returns, and every lane's has.
+    invariant every i in 0..at { @rank_at(i, rank_of) returns _ }
     invariant every i in 0..at {
       if is_eligible(@lanes.key_at(i), @lanes.value_at(i)) {
-        best is some((_, rank)) and rank <= rank_of(@lanes.key_at(i), @lanes.value_at(i))
+        best is some((_, rank)) and rank <= @rank_at(i, rank_of)
       }
     }
 
-    key = @lanes.key_at(at)
-    lane = @lanes.value_at(at)
-    rank = rank_of(key, lane)
+    rank = @rank_at(at, rank_of)
     if best is some((_, best_rank)) and best_rank <= rank { continue }
-    if is_eligible(key, lane) { best = (at, rank) }
+    if is_eligible(@lanes.key_at(at), @lanes.value_at(at)) { best = (at, rank) }
   }
 
   (at, _) = try best
   copy @lanes.key_at(at)
+}
+
+fn Backlog.rank_at<Item: Owned, Rank: Ordered + Plain>(
+  self,
+  at: Size,
+  rank_of: fn([Text], Lane<Item>) -> Rank,
+) -> Rank {
+  rank_of(@lanes.key_at(at), @lanes.value_at(at))
 }
 
 // Removes the item at the front of a lane, which passes over all the older items that are left.

@@ -70,15 +70,19 @@ spec fn Queue.last_turn(self) -> Int { @backlog.released.last() else -1 }
 
 spec fn Step.has_item(self) -> Bool { self is :item(_) | :relaxed(_, _) }
 
-// An item comes from the front of its lane, and is logged with that lane's tags. A spacer is logged
-// with none, and any other answer changes nothing.
+// An item comes from the front of its lane, and is logged and counted toward the mix with that
+// lane's tags. A spacer is logged with none and isn't counted, and any other answer changes
+// nothing.
 spec fn Queue.accounts_for(self, before: Queue<Item>, now: Moment, step: Step<Item>) -> Bool {
   tags = @last_tags()
   is_logged =
     @history.log == before.history.log + [Release { tags, stamp: before.history.stamp(now) }]
   match step {
-    :item(item) | :relaxed(item, _) => is_logged and @backlog.has_popped(before.backlog, tags, item)
-    :spacer => is_logged and tags.size == 0 and identical(@backlog, before.backlog)
+    :item(item) | :relaxed(item, _) => is_logged
+      and @backlog.has_popped(before.backlog, tags, item)
+      and @balance.items == before.balance.items + [tags]
+    :spacer =>
+      is_logged and tags.size == 0 and identical(self, Queue { ..before, history: @history })
     :wait(_) | :blocked | :empty => identical(self, before)
   }
 }
@@ -111,6 +115,33 @@ spec fn Queue.avoids_fallback(self, before: Queue<Item>, now: Moment, step: Step
   every tags, _ in before.backlog.lanes {
     if before.all_rules_allow(tags, now) {
       step is :item(_) or (step is :relaxed(_, _) and before.is_overdue(@last_tags(), @last_turn()))
+    }
+  }
+}
+
+// Whether one item would leave the mix closer to its target than another, or else as close and
+// arrived no later.
+spec fn Queue.suits_mix_as_well(
+  self,
+  tags: [Text],
+  turn: Int,
+  other_tags: [Text],
+  other_turn: Int,
+) -> Bool {
+  distance = @balance.distance_after(tags)
+  other_distance = @balance.distance_after(other_tags)
+  distance < other_distance or (distance == other_distance and turn <= other_turn)
+}
+
+// Unless it's overdue, the item that goes suits the mix as well as any that's permitted.
+spec fn Queue.levels_mix(self, before: Queue<Item>, now: Moment, step: Step<Item>) -> Bool {
+  every tags, lane in before.backlog.lanes {
+    every ticket in lane.tickets() {
+      if before.all_rules_allow(tags, now) {
+        step.has_item()
+          and (before.is_overdue(@last_tags(), @last_turn())
+            or before.suits_mix_as_well(@last_tags(), @last_turn(), tags, ticket.0))
+      }
     }
   }
 }

@@ -70,11 +70,13 @@ pub type Queue<Item: Owned> {
   balance: Balance,
 }
   claim @history.rules == @policy.rules
+  claim identical(@balance.mix, @policy.mix) and @balance.max_catch_up == @policy.max_catch_up
   claim keeps_hard_rules(@history.log, @policy.rules)
 
 pub fn Queue.new(take policy: Policy) -> Queue<Item> {
   claim identical(result.policy, old policy)
   claim result.backlog.lanes.size == 0 and result.history.log.size == 0
+  claim result.backlog.released.size == 0 and result.balance.items.size == 0
 
   Queue {
     backlog: Backlog.new(),
@@ -108,6 +110,7 @@ pub fn Queue.next(edit self, now: Moment, fallback: Fallback = :relax) -> Step<I
   claim (old self).reports_breaches(@last_tags(), now, result)
   claim @serves_overdue(old self, now, result)
   claim @avoids_fallback(old self, now, result)
+  claim @levels_mix(old self, now, result)
 
   if @backlog.lanes.is_empty() { return :empty }
 
@@ -162,6 +165,12 @@ fn Queue.best_permitted(self, now: Moment) -> List<Text>? {
     @backlog.lanes.has(tags) and @all_rules_allow(tags, now)
   } else {
     every tags, _ in @backlog.lanes { not @all_rules_allow(tags, now) }
+  }
+
+  claim every tags, lane in @backlog.lanes {
+    if result is some(chosen) and @all_rules_allow(tags, now) {
+      @suits_mix_as_well(chosen, @backlog.lanes[chosen].turn(), tags, lane.turn())
+    }
   }
 
   @backlog.best_lane(

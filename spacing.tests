@@ -122,6 +122,29 @@ test "kinds that arrive in bunches leave in a level mix" {
   expect order(policy, "a1 a2 a3 a4 b1 b2 c1 c2") == "a1 b1 c1 a2 a3 b2 c2 a4"
 }
 
+type Share = Int where 0 <= it <= 9
+
+test "with plenty of each kind, none gets a whole item ahead, and each round has the exact mix" (
+  shares: [Share; 5],
+) {
+  round = shares.sum(share => Int(share))
+  if round == 0 { return }
+  mix = Mix.new(round, List.filled_by(5, kind => ("{kind}", Int(shares[kind]))))
+  var queue = Queue<Int>.new(Policy { mix }), counts = [0; 5]
+  for kind in 0..5 {
+    for _ in 0..3 * round { queue.push(kind, ["{kind}"]) }
+  }
+
+  for total in 1..=3 * round {
+    :item(kind) = queue.next(start) else panic("there are no rules to hold an item back")
+    expect counts[kind] * round < total * shares[kind]
+    counts[kind] += 1
+    if total % round == 0 {
+      expect counts[..] == shares.map(share => share * total / round)
+    }
+  }
+}
+
 test "items with none of the mix's tags make up the rest of it" {
   policy = Policy { mix: Mix.new(3, [("a", 1)]) }
   expect order(policy, "a1 a2 3 4 5 6") == "3 a1 4 5 a2 6"

@@ -3,7 +3,8 @@
 part proofs/history
 
 import ./releases {
-  Release, Stamp, count_within, has_no_repeats, is_about, is_no_later, is_within, would_break,
+  Release, Stamp, count_breaches, count_within, has_no_repeats, is_about, is_no_later, is_within,
+  would_break,
 }
 import ./rules { Breach, Rule, Window }
 
@@ -187,6 +188,8 @@ pub fn History.breaches(self, tags: [Text], now: Moment) -> List<Breach> {
         and tags.has(breach.tag)
         and would_break(@log, breach.rule, breach.tag, @stamp(now)))
   }
+
+  claim result.size == count_breaches(@log, @rules, tags, @stamp(now))
 
   var breaches = List<Breach>()
   for rule in @rules {

@@ -31,6 +31,10 @@ spec fn Queue.would_breach(self, tags: [Text], now: Moment, breach: Breach) -> B
     and would_break(@history.log, breach.rule, breach.tag, @history.stamp(now))
 }
 
+spec fn Queue.breach_count(self, tags: [Text], now: Moment) -> Int {
+  count_breaches(@history.log, @policy.rules, tags, @history.stamp(now))
+}
+
 spec fn Queue.hard_rules_allow(self, tags: [Text], now: Moment) -> Bool {
   every rule in @policy.rules {
     every tag in tags {
@@ -91,6 +95,7 @@ spec fn Queue.reports_breaches(self, tags: [Text], now: Moment, step: Step<Item>
   match step {
     :item(_) => @all_rules_allow(tags, now)
     :relaxed(_, breaches) => breaches.size > 0
+      and breaches.size == @breach_count(tags, now)
       and every breach: Breach { breaches.has(breach) == @would_breach(tags, now, breach) }
     else => true
   }
@@ -141,6 +146,56 @@ spec fn Queue.levels_mix(self, before: Queue<Item>, now: Moment, step: Step<Item
         step.has_item()
           and (before.is_overdue(@last_tags(), @last_turn())
             or before.suits_mix_as_well(@last_tags(), @last_turn(), tags, ticket.0))
+      }
+    }
+  }
+}
+
+// These go by a fallback's name, so that they check the columns of its table.
+spec fn Fallback.relaxes(self) -> Bool { self is :relax | :relax_or_spacer }
+
+// Whether the item at the front of some lane may go now. It may only break a soft rule if it's
+// overdue or the fallback relaxes.
+spec fn Queue.can_release(self, now: Moment, fallback: Fallback) -> Bool {
+  any tags, lane in @backlog.lanes {
+    if fallback.relaxes() or @is_overdue(tags, lane.turn()) {
+      @hard_rules_allow(tags, now)
+    } else {
+      @all_rules_allow(tags, now)
+    }
+  }
+}
+
+// Whether one item has fewer breaches than another, or else as many and suits the mix as well.
+spec fn Queue.relaxes_as_little(
+  self,
+  tags: [Text],
+  turn: Int,
+  other_tags: [Text],
+  other_turn: Int,
+  now: Moment,
+) -> Bool {
+  count = @breach_count(tags, now)
+  other_count = @breach_count(other_tags, now)
+  count < other_count
+    or (count == other_count and @suits_mix_as_well(tags, turn, other_tags, other_turn))
+}
+
+// Unless an item is overdue, it only breaks a soft rule if the fallback relaxes, and no item that
+// the hard rules allow would do better.
+spec fn Queue.relaxes_least(
+  self,
+  before: Queue<Item>,
+  now: Moment,
+  fallback: Fallback,
+  step: Step<Item>,
+) -> Bool {
+  if step is not :relaxed(_, _) or before.is_overdue(@last_tags(), @last_turn()) { return true }
+
+  fallback.relaxes() and every tags, lane in before.backlog.lanes {
+    every ticket in lane.tickets() {
+      if before.hard_rules_allow(tags, now) {
+        before.relaxes_as_little(@last_tags(), @last_turn(), tags, ticket.0, now)
       }
     }
   }

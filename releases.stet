@@ -33,6 +33,11 @@ pub spec fn would_break(log: [Release], rule: Rule, tag: Text, stamp: Stamp) -> 
   is_about(rule.scope, tag) and count_within(log, tag, rule.window, stamp) + 1 > rule.limit
 }
 
+// A rule that would be broken for two tags counts twice.
+pub spec fn count_breaches(log: [Release], rules: [Rule], tags: [Text], stamp: Stamp) -> Int {
+  rules.sum(rule => tags.count(tag => would_break(log, rule, tag, stamp)))
+}
+
 pub spec fn is_no_later(a: Stamp, b: Stamp) -> Bool {
   a.position <= b.position and a.time <= b.time
 }

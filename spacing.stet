@@ -7,7 +7,9 @@ part laws, promises, proofs/spacing
 import ./backlog { Backlog, times_passed }
 import ./history { History }
 import ./mix { Balance }
-import ./releases { Release, Stamp, count_within, is_about, is_no_later, is_within, would_break }
+import ./releases {
+  Release, Stamp, count_breaches, count_within, is_about, is_no_later, is_within, would_break,
+}
 import ./rules
 
 pub type Rule = rules.Rule
@@ -111,6 +113,8 @@ pub fn Queue.next(edit self, now: Moment, fallback: Fallback = :relax) -> Step<I
   claim @serves_overdue(old self, now, result)
   claim @avoids_fallback(old self, now, result)
   claim @levels_mix(old self, now, result)
+  claim result.has_item() == (old self).can_release(now, fallback)
+  claim @relaxes_least(old self, now, fallback, result)
 
   if @backlog.lanes.is_empty() { return :empty }
 
@@ -181,6 +185,12 @@ fn Queue.best_permitted(self, now: Moment) -> List<Text>? {
 
 fn Queue.best_relaxed(self, now: Moment) -> List<Text>? {
   claim if result is some(tags) { @backlog.lanes.has(tags) and @hard_rules_allow(tags, now) }
+  claim every tags, lane in @backlog.lanes {
+    if @hard_rules_allow(tags, now) {
+      result is some(chosen)
+        and @relaxes_as_little(chosen, @backlog.lanes[chosen].turn(), tags, lane.turn(), now)
+    }
+  }
 
   @backlog.best_lane(
     (tags, lane) => (@history.breaches(tags, now).size, @balance.cost(tags), lane.turn()),

@@ -153,14 +153,30 @@ fn History.sweep(edit self) {
 fn History.blocker(self, rule: Rule, tag: Str, now: Moment) -> Stamp? {
   proved require @rules.has(rule)
   claim (result is not none) == would_break(@log, rule, tag, @stamp(now))
+  claim if result is some(earlier) { earlier.time <= @stamp(now).time }
+  claim every later: Moment {
+    if later >= now {
+      would_break(@log, rule, tag, @stamp(later))
+        == (result is some(earlier) and is_within(rule.window, earlier, @stamp(later)))
+    }
+  }
 
-  proof one_stamp_decides(
-    stamps_of(@stamps, tag),
-    Stamp { position: @position, time: @last_time },
-    rule.window,
-    @stamp(now),
-    rule.limit,
-  )
+  spec held = stamps_of(@stamps, tag)
+  prove every time: Moment {
+    would_break(@log, rule, tag, @stamp(time))
+      == (is_about(rule.scope, tag)
+        and held.size >= rule.limit
+        and is_within(rule.window, held[held.size - rule.limit], @stamp(time)))
+  } by {
+    one_stamp_decides(
+      held,
+      Stamp { position: @position, time: @last_time },
+      rule.window,
+      @stamp(time),
+      rule.limit,
+    )
+  }
+
   if not rule.scope.covers(tag) { return none }
   stamps = try @stamps.get(tag)
   earlier = try stamps.get(stamps.size - rule.limit)
@@ -206,10 +222,29 @@ pub fn History.breaches(self, tags: [Text], now: Moment) -> List<Breach> {
 pub data Obstacles { delay: Duration = 0s, needs_releases: Bool = false }
 
 pub fn History.obstacles(self, tags: [Text], now: Moment, enforced: Enforced) -> Obstacles {
+  claim @explains(result, @rules, tags, now, enforced)
+
   var obstacles = Obstacles {}
-  for rule in @rules {
+  for at, rule in @rules {
+    invariant @explains(obstacles, @rules[..at], tags, now, enforced)
+
     if not enforced.includes(rule) { continue }
-    for tag in tags {
+    spec before = obstacles
+    for i, tag in tags {
+      invariant obstacles.delay >= 0s
+      invariant obstacles.needs_releases
+        == (before.needs_releases
+          or (rule.window is :releases(_)
+            and any each in tags[..i] { would_break(@log, rule, each, @stamp(now)) }))
+      invariant every later: Moment {
+        if later >= now {
+          @has_passed(obstacles.delay, now, later)
+            == (@has_passed(before.delay, now, later)
+              and (rule.window is :releases(_)
+                or every each in tags[..i] { not would_break(@log, rule, each, @stamp(later)) }))
+        }
+      }
+
       earlier = @blocker(rule, tag, now) else continue
       match rule.window {
         :releases(_) => obstacles.needs_releases = true
@@ -222,4 +257,37 @@ pub fn History.obstacles(self, tags: [Text], now: Moment, enforced: Enforced) ->
   }
 
   obstacles
+}
+
+// The claims above are written in terms of these definitions, which are never compiled.
+
+pub spec fn History.has_passed(self, delay: Duration, now: Moment, later: Moment) -> Bool {
+  @stamp(later).time.micros() - @stamp(now).time.micros() >= delay.micros()
+}
+
+// The enforced rules of time allow the tags once the delay has passed, and no sooner. It takes
+// releases as well if one of the other enforced rules forbids them.
+spec fn History.explains(
+  self,
+  obstacles: Obstacles,
+  rules: [Rule],
+  tags: [Text],
+  now: Moment,
+  enforced: Enforced,
+) -> Bool {
+  obstacles.delay >= 0s
+    and obstacles.needs_releases == (any rule in rules {
+      (not rule.is_soft or enforced is :all_rules)
+        and rule.window is :releases(_)
+        and any tag in tags { would_break(@log, rule, tag, @stamp(now)) }
+    })
+    and every later: Moment {
+      if later >= now {
+        @has_passed(obstacles.delay, now, later) == every rule in rules {
+          if (not rule.is_soft or enforced is :all_rules) and rule.window is :time(_) {
+            every tag in tags { not would_break(@log, rule, tag, @stamp(later)) }
+          }
+        }
+      }
+    }
 }

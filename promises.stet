@@ -153,6 +153,7 @@ spec fn Queue.levels_mix(self, before: Queue<Item>, now: Moment, step: Step<Item
 
 // These go by a fallback's name, so that they check the columns of its table.
 spec fn Fallback.relaxes(self) -> Bool { self is :relax | :relax_or_spacer }
+spec fn Fallback.has_spacers(self) -> Bool { self is :spacer | :relax_or_spacer }
 
 // Whether the item at the front of some lane may go now. It may only break a soft rule if it's
 // overdue or the fallback relaxes.
@@ -198,5 +199,45 @@ spec fn Queue.relaxes_least(
         before.relaxes_as_little(@last_tags(), @last_turn(), tags, ticket.0, now)
       }
     }
+  }
+}
+
+// Whether an item may go at this time, either at once or after some spacers. Enough of those empty
+// any window of releases, but they do nothing for a window of time.
+spec fn Queue.is_within_reach(
+  self,
+  tags: [Text],
+  passes: Int,
+  time: Moment,
+  fallback: Fallback,
+) -> Bool {
+  every rule in @policy.rules {
+    every tag in tags {
+      if would_break(@history.log, rule, tag, @history.stamp(time)) {
+        (rule.is_soft and (fallback.relaxes() or @policy.has_reached_maximum(tags, passes)))
+          or (rule.window is :releases(_) and fallback.has_spacers())
+      }
+    }
+  }
+}
+
+spec fn Queue.can_go_on(self, time: Moment, fallback: Fallback) -> Bool {
+  any tags, lane in @backlog.lanes {
+    @is_within_reach(tags, times_passed(lane.turn(), @backlog.released), time, fallback)
+  }
+}
+
+// There's only a spacer if the fallback has them, and they're all that some item needs. A wait ends
+// at the first time when the queue can go on, and it's only blocked if there's no such time.
+spec fn Queue.falls_back_exactly(self, now: Moment, fallback: Fallback, step: Step<Item>) -> Bool {
+  match step {
+    :spacer => fallback.has_spacers() and @can_go_on(now, fallback)
+    :wait(until) => until > now and every later: Moment {
+      if later >= now { @can_go_on(later, fallback) == (later >= until) }
+    }
+    :blocked => every later: Moment {
+      if later >= now { not @can_go_on(later, fallback) }
+    }
+    :item(_) | :relaxed(_, _) | :empty => true
   }
 }

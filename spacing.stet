@@ -115,6 +115,7 @@ pub fn Queue.next(edit self, now: Moment, fallback: Fallback = :relax) -> Step<I
   claim @levels_mix(old self, now, result)
   claim result.has_item() == (old self).can_release(now, fallback)
   claim @relaxes_least(old self, now, fallback, result)
+  claim (old self).falls_back_exactly(now, fallback, result)
 
   if @backlog.lanes.is_empty() { return :empty }
 
@@ -220,11 +221,27 @@ fn Queue.release(edit self, tags: [Text], now: Moment) -> Step<Item> {
 
 // How long it is until an item can be released, if need be after some spacers.
 fn Queue.shortest_delay(self, now: Moment, fallback: Fallback) -> Duration? {
-  delays = @backlog.lanes.filter_map((tags, lane) => {
-    may_relax = fallback.may_relax or @policy.is_due(tags, lane.passes)
-    obstacles = @history.obstacles(tags, now, if may_relax { :hard_rules } else { :all_rules })
-    if obstacles.needs_releases and not fallback.may_space { none } else { obstacles.delay }
-  })
+  claim if result is some(delay) { delay >= 0s }
+  claim every later: Moment {
+    if later >= now {
+      @can_go_on(later, fallback)
+        == (result is some(delay) and @history.has_passed(delay, now, later))
+    }
+  }
 
-  delays.min()
+  @backlog.lanes.filter_map((tags, lane) => @delay_for(tags, lane.passes, now, fallback)).min()
+}
+
+fn Queue.delay_for(self, tags: [Text], passes: Size, now: Moment, fallback: Fallback) -> Duration? {
+  claim if result is some(delay) { delay >= 0s }
+  claim every later: Moment {
+    if later >= now {
+      @is_within_reach(tags, passes, later, fallback)
+        == (result is some(delay) and @history.has_passed(delay, now, later))
+    }
+  }
+
+  may_relax = fallback.may_relax or @policy.is_due(tags, passes)
+  obstacles = @history.obstacles(tags, now, if may_relax { :hard_rules } else { :all_rules })
+  if obstacles.needs_releases and not fallback.may_space { none } else { obstacles.delay }
 }

@@ -241,3 +241,32 @@ spec fn Queue.falls_back_exactly(self, now: Moment, fallback: Fallback, step: St
     :item(_) | :relaxed(_, _) | :empty => true
   }
 }
+
+const latest_time = Moment.checked_from_micros(1 << 59) else panic("a Moment goes this far")
+
+// The harm in a fallback is a queue that stays idle. So spacers stop before they fill the longest
+// window, and a wait ends within the longest period of the last release. It's only blocked by a
+// window of releases when there are no spacers, or by a period that outlasts the calendar.
+spec fn Queue.limits_idling(self, fallback: Fallback, step: Step<Item>) -> Bool {
+  log = @history.log
+  match step {
+    :spacer => any rule in @policy.rules {
+      rule.window is :releases(count)
+        and any at, past in log { past.tags.size > 0 and log.size - at < count }
+    }
+    :wait(until) => any rule in @policy.rules { @may_outlast(rule, until.micros() - 1) }
+    :blocked => any rule in @policy.rules {
+      (rule.window is :releases(_) and not fallback.has_spacers())
+        or @may_outlast(rule, latest_time.micros())
+    }
+    :item(_) | :relaxed(_, _) | :empty => true
+  }
+}
+
+// Whether this is a rule of time, and less than its period lies between the last release and
+// `micros`.
+spec fn Queue.may_outlast(self, rule: Rule, micros: Int) -> Bool {
+  rule.window is :time(period)
+    and @history.log.last() is some(last)
+    and micros - last.stamp.time.micros() < period.micros()
+}

@@ -116,6 +116,7 @@ pub fn Queue.next(edit self, now: Moment, fallback: Fallback = :relax) -> Step<I
   claim result.has_item() == (old self).can_release(now, fallback)
   claim @relaxes_least(old self, now, fallback, result)
   claim (old self).falls_back_exactly(now, fallback, result)
+  claim (old self).limits_idling(fallback, result)
 
   if @backlog.lanes.is_empty() { return :empty }
 
@@ -130,6 +131,7 @@ pub fn Queue.next(edit self, now: Moment, fallback: Fallback = :relax) -> Step<I
   if @best_permitted(now) is some(tags) { return @release(tags, now) }
   if fallback.may_relax and @best_relaxed(now) is some(tags) { return @release(tags, now) }
 
+  proof idling_is_limited(self, now, fallback)
   delay = @shortest_delay(now, fallback) else return :blocked
   if delay == 0s {
     proof allowed_release_keeps_hard_rules(@history.log, @policy.rules, Release {

@@ -13,3 +13,38 @@ proof fn allowed_release_keeps_hard_rules(log: [Release], rules: [Rule], release
 
   claim keeps_hard_rules(log + [release], rules)
 }
+
+// Whatever holds an item back is a release that's still in some rule's window.
+proof fn idling_is_limited<Item: Owned>(queue: Queue<Item>, now: Moment, fallback: Fallback) {
+  require not queue.backlog.lanes.is_empty(), not queue.can_release(now, fallback)
+  claim every step: Step<Item> {
+    if queue.falls_back_exactly(now, fallback, step) { queue.limits_idling(fallback, step) }
+  }
+
+  prove every step: Step<Item> {
+    if queue.falls_back_exactly(now, fallback, step) { queue.limits_idling(fallback, step) }
+  } by {
+    if step is :wait(until) {
+      breach_needs_recent_release(queue, until - 1us)
+      prove queue.can_go_on(until, fallback) and not queue.can_go_on(until - 1us, fallback)
+    }
+
+    if step is :blocked {
+      breach_needs_recent_release(queue, latest_time)
+      tags = queue.backlog.lanes.key_at(0)
+      passes = times_passed(queue.backlog.lanes[tags].turn(), queue.backlog.released)
+      prove not queue.is_within_reach(tags, passes, latest_time, fallback)
+    }
+  }
+}
+
+proof fn breach_needs_recent_release<Item: Owned>(queue: Queue<Item>, time: Moment) {
+  claim every rule: Rule {
+    every tag: Text {
+      if rule.window is :time(_)
+          and would_break(queue.history.log, rule, tag, queue.history.stamp(time)) {
+        queue.may_outlast(rule, time.micros())
+      }
+    }
+  }
+}

@@ -8,7 +8,9 @@
   3 and 4 below couldn't both hold.
 - **Should other items be held back for an overdue one?** Here, they aren't, since SPEC.md has the
   queue wait only when nothing is permitted. So an item with two restricted tags can be passed over
-  for as long as other items keep one tag or the other at its hard limit.
+  for as long as other items keep one tag or the other at its hard limit, even forever
+  (README.md has an example). That falls short of SPEC.md's "limiting how far any item slips". To
+  limit it, the queue would have to refuse permitted items, against rules 5 and 6 below.
 - **Over what period is the mix measured?** Here, over all the items released so far. So a kind
   that has been missing makes up its shortfall in a bunch, unless the policy sets `max_catch_up`.
 

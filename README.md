@@ -2,7 +2,8 @@
 
 A release queue, written in Stet, that keeps similar items apart. You tag each item, and set spacing
 rules and a target mix. The queue hands out the permitted item that keeps the mix closest to target,
-and limits how far any item slips from its turn. It suits playlists, assembly lines and campaigns.
+and limits how far an item slips from its turn, [unless a hard rule holds it back](#how-far-an-item-can-slip).
+It suits playlists, assembly lines and campaigns.
 
 Add it to a program with `stet add PATH/TO/THIS/FOLDER local/spacing`.
 
@@ -82,6 +83,19 @@ The queue reads no clock and saves nothing, so a new queue knows nothing of earl
 takes time in proportion to the number of different tag sets that are waiting, so don't give each item
 a tag that no rule needs. In bench/main.stet, a release takes about 1 µs with a million items in 10
 sets, 30 µs with 1,000 sets, and 150 µs when each of 20,000 items has its own.
+
+## How far an item can slip
+An item that no hard rule is about is never passed over more than its maximum number of times. For
+other items, the maximum only says when they're due. Nothing is held back for a due item, so **while a
+hard rule forbids it, there's no limit** to how many others go first.
+
+- With a hard `Rule.gap(1h, …)`, it's passed by whatever else is released in that hour.
+- With two hard-limited tags, it can wait for as long as other items keep one or the other at its
+  limit. Take at most 1 `a` in any 2, at most 1 `b` in any 2 and `max_passes: 3`. Push `a`, then an
+  item with both tags, then 500 that alternate `b` and `a`. All 500 go before the second item, and
+  even then it needs a spacer or an item with neither tag.
+
+Where the maximum matters more than a rule does, make that rule soft, since a due item breaks those.
 
 ## What's proved
 These hold for every policy and every series of calls that return. promises.stet states them.

@@ -65,6 +65,26 @@ spec fn Queue.is_overdue(self, tags: [Text], turn: Int) -> Bool {
   @policy.has_reached_maximum(tags, times_passed(turn, @backlog.released))
 }
 
+// Whether no hard rule is about any of these tags.
+spec fn Policy.is_unrestricted(self, tags: [Text]) -> Bool {
+  every rule in @rules {
+    every tag in tags { rule.is_soft or not is_about(rule.scope, tag) }
+  }
+}
+
+// An item that no hard rule is about is never passed over more than its maximum number of times.
+// There's no such limit for other items (see the open questions in NOTES.md).
+spec fn keeps_maximums<Item: Owned>(backlog: Backlog<Item>, policy: Policy) -> Bool {
+  opaque
+  every tags, lane in backlog.lanes {
+    every ticket in lane.tickets() {
+      if policy.is_unrestricted(tags) {
+        not policy.has_reached_maximum(tags, times_passed(ticket.0, backlog.released) - 1)
+      }
+    }
+  }
+}
+
 // The tags of the last release, and the turn of the last item that was released.
 spec fn Queue.last_tags(self) -> [Text] {
   if @history.log.last() is some(last) { last.tags } else { [] }

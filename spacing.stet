@@ -74,6 +74,7 @@ pub type Queue<Item: Owned> {
   claim @history.rules == @policy.rules
   claim identical(@balance.mix, @policy.mix) and @balance.max_catch_up == @policy.max_catch_up
   claim keeps_hard_rules(@history.log, @policy.rules)
+  claim keeps_maximums(@backlog, @policy)
 
 pub fn Queue.new(take policy: Policy) -> Queue<Item> {
   claim identical(result.policy, old policy)
@@ -203,6 +204,7 @@ fn Queue.best_relaxed(self, now: Moment) -> List<Text>? {
 
 fn Queue.release(edit self, tags: [Text], now: Moment) -> Step<Item> {
   proved require @backlog.lanes.has(tags) and @hard_rules_allow(tags, now)
+  proved require may_pass_others(@backlog, @policy, @backlog.lanes[tags].turn())
   claim identical(@policy, old @policy)
   claim result.has_item() and @accounts_for(old self, now, result)
   claim @last_tags() == tags and @last_turn() == (old @backlog).lanes[tags].turn()
@@ -218,6 +220,7 @@ fn Queue.release(edit self, tags: [Text], now: Moment) -> Step<Item> {
   @history.record(tags, now)
   @balance.record(tags)
   item = @backlog.pop(tags)
+  proof pop_keeps_maximums(old @backlog, @backlog, @policy, tags, item)
   if breaches.is_empty() { :item(item) } else { :relaxed(item, breaches) }
 }
 

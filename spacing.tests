@@ -268,6 +268,25 @@ test "other items aren't held back for a due one that they keep blocking" {
   expect order(policy, "a1 ab2 b3 a4 b5 c6") == "a1 b3 a4 b5 c6 ab2"
 }
 
+// README.md gives this as the worst case. If it ever changes, so should the words there.
+test "a due item with two hard-limited tags can be passed over by every later arrival" {
+  policy = Policy { rules: [apart("a"), apart("b")], max_passes: 3 }
+  later = "b a ".repeat(250)
+  expect order(policy, "a ab {later}", each(Fallback.spacer, :relax_or_spacer)) == "a {later}_ ab"
+  expect order(policy, "a ab {later}", each(Fallback.wait, :relax)) == "a {later}blocked"
+}
+
+test "with one of those two rules soft, the item slips no further than its maximum" {
+  policy = Policy { rules: [apart("a"), apart("b").soft()], max_passes: 3 }
+  expect order(policy, "a ab b a b a b a") == "a b a b ab!b b!b a blocked"
+}
+
+test "any number of items can pass a due one while a hard gap holds it back" {
+  policy = Policy { rules: [Rule.gap(1h, :tag("a"))], max_passes: 3 }
+  later = "b ".repeat(500)
+  expect order(policy, "a a {later}") == "a {later}until:60m"
+}
+
 unique type Ticket { number: Int }
 
 test "an item needn't be one that can be copied" {

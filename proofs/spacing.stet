@@ -48,3 +48,41 @@ proof fn breach_needs_recent_release<Item: Owned>(queue: Queue<Item>, time: Mome
     }
   }
 }
+
+// No item that's older than this turn, and that no hard rule is about, has used up its passes.
+spec fn may_pass_others<Item: Owned>(backlog: Backlog<Item>, policy: Policy, turn: Int) -> Bool {
+  every tags, lane in backlog.lanes {
+    every ticket in lane.tickets() {
+      if policy.is_unrestricted(tags) and ticket.0 < turn {
+        not policy.has_reached_maximum(tags, times_passed(ticket.0, backlog.released))
+      }
+    }
+  }
+}
+
+proof fn pop_keeps_maximums<Item: Owned>(
+  before: Backlog<Item>,
+  after: Backlog<Item>,
+  policy: Policy,
+  key: [Text],
+  item: Item,
+) {
+  require before.lanes.has(key), after.has_popped(before, key, item)
+  require keeps_maximums(before, policy), may_pass_others(before, policy, before.lanes[key].turn())
+  claim keeps_maximums(after, policy)
+
+  turn = before.lanes[key].turn()
+  prove every tags, lane in after.lanes {
+    every at, ticket in lane.tickets() {
+      if policy.is_unrestricted(tags) {
+        not policy.has_reached_maximum(tags, times_passed(ticket.0, after.released) - 1)
+      }
+    }
+  } by {
+    prove identical(lane.tickets(), after.tickets(tags))
+    prove before.lanes.has(tags)
+    prove before.lanes[tags].tickets()[if tags == key { at + 1 } else { at }].0 == ticket.0
+    prove times_passed(ticket.0, after.released)
+      == times_passed(ticket.0, before.released) + Int(ticket.0 < turn)
+  }
+}

@@ -3,15 +3,14 @@
 import random { Rng }
 import spacing { Breach, Count, Fallback, Mix, Policy, Queue, Rule, Scope, Step, Window }
 
-const all_tags: List<Text> = ["a", "b", "x:1", "x:2"]
-
-// Every window is at most this many releases or minutes long.
-const longest_window = 6
+const forever = Duration.from_ms(Int.max_value())
 
 data Waiting { id: Int, tags: Set<Text>, passes: Int = 0 }
 data Released { tags: Set<Text>, time: Moment, is_spacer: Bool = false }
 
 data Model {
+  // Every tag that an item can have, in order.
+  tags: List<Text>,
   rules: List<Rule>,
   out_of: Int,
   shares: List<(Text, Int)>,
@@ -22,28 +21,32 @@ data Model {
   log: List<Released> = [],
 }
 
-// The rules that would be broken if the item came after this log.
-fn Model.breaches(self, log: [Released], item: Waiting, time: Moment) -> List<Breach> {
+// The rules that an item with every tag would break, if it came after this many spacers.
+fn Model.limits_reached(self, spacers: Int, time: Moment) -> List<Breach> {
   var breaches = List<Breach>()
   for rule in @rules {
-    for tag in all_tags {
+    for tag in @tags {
       is_covered = match rule.scope {
         :tag(name) => tag == name
         :prefix(start) => tag.starts_with(start)
       }
 
+      if not is_covered { continue }
       others = match rule.window {
-        :releases(count) => log.last_items(count - 1).count(past => past.tags.has(tag))
-        :time(period) => log.count(past => past.tags.has(tag) and past.time + period > time)
+        :releases(count) =>
+          @log.last_items(max(count - 1 - spacers, 0)).count(past => past.tags.has(tag))
+        :time(period) => @log.count(past => time - past.time < period and past.tags.has(tag))
       }
 
-      if is_covered and item.tags.has(tag) and others + 1 > rule.limit {
-        breaches.push(Breach { rule, tag })
-      }
+      if others + 1 > rule.limit { breaches.push(Breach { rule, tag }) }
     }
   }
 
   breaches
+}
+
+fn Waiting.breaches(self, reached: [Breach]) -> List<Breach> {
+  reached.filter(breach => @tags.has(breach.tag))
 }
 
 fn Model.is_due(self, item: Waiting) -> Bool {
@@ -51,16 +54,24 @@ fn Model.is_due(self, item: Waiting) -> Bool {
   (own else @max_passes) is some(most) and item.passes >= most
 }
 
-fn Model.may_go(self, log: [Released], item: Waiting, time: Moment, may_relax: Bool) -> Bool {
-  @breaches(log, item, time).all(breach => breach.rule.is_soft and (may_relax or @is_due(item)))
+fn Model.may_go(self, reached: [Breach], item: Waiting, may_relax: Bool) -> Bool {
+  item.breaches(reached).all(breach => breach.rule.is_soft and (may_relax or @is_due(item)))
+}
+
+fn Model.may_any_go(self, spacers: Int, time: Moment, may_relax: Bool) -> Bool {
+  reached = @limits_reached(spacers, time)
+  @waiting.any(item => @may_go(reached, item, may_relax))
 }
 
 // The sum of the squared differences between each tag's count and its target, after this item.
-fn Model.distance(self, item: Waiting) -> Int {
-  @shares.sum(((tag, share)) => {
-    change = if item.tags.has(tag) { @out_of - share } else { -share }
-    (@surplus(tag, share) + change).pow(2)
-  })
+fn Model.distance(self, surpluses: [Int], item: Waiting) -> i128 {
+  var total: i128 = 0
+  for at, (tag, share) in @shares {
+    difference = i128(surpluses[at]) + if item.tags.has(tag) { @out_of - share } else { -share }
+    total += difference * difference
+  }
+
+  total
 }
 
 // How far a tag is ahead of its target, times out_of.
@@ -82,12 +93,15 @@ fn Model.next(edit self, now: Moment, fallback: Fallback) -> Step<Int> {
 
   time = max(now, @log.last()?.time else now)
   may_relax = fallback is :relax | :relax_or_spacer
-  candidates = @waiting.filter(item => @may_go(@log, item, time, may_relax))
-  choice = candidates.first_where(item => @is_due(item))
-    else candidates.min_by(item => (@breaches(@log, item, time).size, @distance(item), item.id))
+  reached = @limits_reached(0, time)
+  surpluses = @shares.map(((tag, share)) => @surplus(tag, share))
+  candidates = @waiting.filter(item => @may_go(reached, item, may_relax))
+  choice = candidates.first_where(item => @is_due(item)) else candidates.min_by(
+    item => (item.breaches(reached).size, @distance(surpluses, item), item.id)
+  )
 
   if choice is some(chosen) {
-    breaches = @breaches(@log, chosen, time)
+    breaches = chosen.breaches(reached)
     @waiting.retain(item => item.id != chosen.id)
     for edit item in @waiting {
       if item.id < chosen.id { item.passes += 1 }
@@ -97,48 +111,106 @@ fn Model.next(edit self, now: Moment, fallback: Fallback) -> Step<Int> {
     return if breaches.is_empty() { :item(chosen.id) } else { :relaxed(chosen.id, breaches) }
   }
 
-  // Nothing can go, so try each later minute, after as many spacers as could matter.
-  spacer = Released { tags: Set(), time, is_spacer: true }
-  spacers = if fallback is :spacer | :relax_or_spacer { longest_window } else { 0 }
-  padded = @log + List.filled(spacers, spacer)
-  for minutes in 0..=longest_window {
-    later = time + minutes * 1m
-    if not @waiting.any(item => @may_go(padded, item, later, may_relax)) { continue }
-    if minutes > 0 { return :wait(later) }
-    @log.push(spacer)
+  // Nothing can go, so look ahead, past as many spacers as could matter.
+  spacers = if fallback is :spacer | :relax_or_spacer { Int.max_value() } else { 0 }
+  if @may_any_go(spacers, time, may_relax) {
+    @log.push(Released { tags: Set(), time, is_spacer: true })
     return :spacer
   }
 
-  :blocked
+  // Time only takes releases out of a window, so the end of the wait can be found by halving.
+  var too_soon = time, enough = time + forever
+  if not @may_any_go(spacers, enough, may_relax) { return :blocked }
+  while enough - too_soon > 1us {
+    middle = too_soon + (enough - too_soon) / 2
+    if @may_any_go(spacers, middle, may_relax) { enough = middle } else { too_soon = middle }
+  }
+
+  :wait(enough)
 }
 
-fn random_tag(edit rng: Rng) -> Text { all_tags[rng.below(all_tags.size)] }
-
-fn random_rule(edit rng: Rng) -> Rule {
-  scope: Scope = if rng.below(3) == 0 { :prefix("x:") } else { :tag(random_tag(edit rng)) }
-  length = 1 + rng.below(longest_window)
-  window: Window = if rng.below(2) == 0 { :releases(length) } else { :time(length * 1m) }
-  Rule { limit: 1 + rng.below(3), scope, window, is_soft: rng.below(2) == 0 }
+// What a run's policy and calls are drawn from.
+data Scale {
+  calls: Int,
+  tags: List<Text>,
+  prefixes: List<Text>,
+  most_tags_on_item: Int,
+  most_rules: Int,
+  limits: List<Int>,
+  lengths: List<Int>,
+  periods: List<Duration>,
+  wholes: List<Int>,
+  catch_ups: List<Int>,
+  maximums: List<Int>,
+  clock_steps: List<Duration>,
 }
 
-fn random_model(edit rng: Rng) -> Model {
-  out_of = 1 + rng.below(7)
+fn from_to(low: Int, high: Int) -> List<Int> { List.filled_by(high - low + 1, at => low + at) }
+
+// With few values, ties and clashes are common.
+const small = Scale {
+  calls: 150,
+  tags: ["a", "b", "x:1", "x:2"],
+  prefixes: ["x:"],
+  most_tags_on_item: 3,
+  most_rules: 4,
+  limits: from_to(1, 3),
+  lengths: from_to(1, 6),
+  periods: from_to(1, 6).map(minutes => minutes * 1m),
+  wholes: from_to(1, 7),
+  catch_ups: from_to(1, 3),
+  maximums: from_to(0, 8),
+  clock_steps: from_to(-2, 3).map(minutes => minutes * 1m),
+}
+
+fn pick<T: Copy>(edit rng: Rng, choices: [T]) -> T { choices[rng.below(choices.size)] }
+
+fn Scale.rule(self, edit rng: Rng) -> Rule {
+  scope: Scope = if rng.below(3) == 0 {
+    :prefix(pick(edit rng, @prefixes))
+  } else {
+    :tag(pick(edit rng, @tags))
+  }
+
+  window: Window = if rng.below(2) == 0 {
+    :releases(pick(edit rng, @lengths))
+  } else {
+    :time(pick(edit rng, @periods))
+  }
+
+  Rule { limit: pick(edit rng, @limits), scope, window, is_soft: rng.below(2) == 0 }
+}
+
+fn Scale.model(self, edit rng: Rng) -> Model {
+  out_of = pick(edit rng, @wholes)
   Model {
-    rules: List.filled_by(rng.below(5), _ => random_rule(edit rng)),
+    tags: @tags.sorted(),
+    rules: List.filled_by(rng.below(@most_rules + 1), _ => @rule(edit rng)),
     out_of,
-    shares: all_tags.filter(_ => rng.below(2) == 0).map(tag => (copy tag, rng.below(out_of + 1))),
-    max_catch_up: if rng.below(2) == 0 { none } else { 1 + rng.below(3) },
-    max_passes: if rng.below(4) == 0 { none } else { rng.below(9) },
+    shares: @tags.filter(_ => rng.below(2) == 0).map(tag => (copy tag, rng.below(out_of + 1))),
+    max_catch_up: if rng.below(2) == 0 { none } else { pick(edit rng, @catch_ups) },
+    max_passes: if rng.below(4) == 0 { none } else { pick(edit rng, @maximums) },
     max_passes_by_tag: List.filled_by(
       rng.below(3),
-      _ => (random_tag(edit rng), Size(rng.below(9))),
+      _ => (pick(edit rng, @tags), Size(pick(edit rng, @maximums))),
     ),
   }
 }
 
+// The model reads a rule's fields, and the queue gets the rule as a caller would ask for it.
+fn ask_for(rule: Rule) -> Rule {
+  hard = match rule.window {
+    :releases(count) => Rule.at_most(rule.limit, rule.scope, in_any: count)
+    :time(period) if rule.limit == 1 => Rule.gap(period, rule.scope)
+    :time(period) => Rule.rate(rule.limit, rule.scope, per: period)
+  }
+
+  if rule.is_soft { hard.soft() } else { hard }
+}
+
 fn queue_for(model: Model) -> Queue<Int> {
   Queue.new(Policy {
-    rules: model.rules,
+    rules: model.rules.map(ask_for),
     mix: Mix.new(model.out_of, model.shares),
     max_catch_up: model.max_catch_up,
     max_passes: model.max_passes,
@@ -147,20 +219,20 @@ fn queue_for(model: Model) -> Queue<Int> {
 }
 
 // Runs both through the same random steps, and returns the queue's answers.
-fn compare(seed: Int) -> List<Step<Int>> {
+fn compare(scale: Scale, seed: Int) -> List<Step<Int>> {
   var rng = random.new(seed), answers = List<Step<Int>>(), now = Moment.epoch()
-  var model = random_model(edit rng)
+  var model = scale.model(edit rng)
   var queue = queue_for(model)
   push_chance = 2 + rng.below(4)
-  for id in 0..150 {
+  for id in 0..scale.calls {
     if rng.below(10) < push_chance {
-      tags = List.filled_by(rng.below(4), _ => random_tag(edit rng))
+      tags = List.filled_by(rng.below(scale.most_tags_on_item + 1), _ => pick(edit rng, scale.tags))
       queue.push(id, tags)
       model.waiting.push(Waiting { id, tags: Set.of(tags) })
     } else {
       // The clock is sometimes set back.
-      if rng.below(4) == 0 { now += (rng.below(6) - 2) * 1m }
-      fallback = Fallback.all[rng.below(Fallback.all.size)]
+      if rng.below(4) == 0 { now += pick(edit rng, scale.clock_steps) }
+      fallback = pick(edit rng, Fallback.all)
       answer = queue.next(now, fallback)
       expect answer == model.next(now, fallback)
       answers.push(answer)
@@ -172,10 +244,10 @@ fn compare(seed: Int) -> List<Step<Int>> {
   answers
 }
 
-test "the queue gives the same answers as the model" (seed: Int) { _ = compare(seed) }
+test "the queue gives the same answers as the model" (seed: Int) { _ = compare(small, seed) }
 
 test "the comparison reaches every kind of answer" {
-  answers = List.filled_by(100, seed => compare(seed)).flat_map(run => run)
+  answers = List.filled_by(100, seed => compare(small, seed)).flat_map(run => run)
   expect answers.count(answer => answer is :item(_)) > 50
   expect answers.count(answer => answer is :relaxed(_, _)) > 50
   expect answers.count(answer => answer is :spacer) > 50

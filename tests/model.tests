@@ -82,7 +82,8 @@ fn Model.surplus(self, tag: Str, share: Int) -> Int {
     if past.tags.has(tag) { count += 1 }
     limit = @max_catch_up else continue
     surplus = count * @out_of - total * share - written_off
-    written_off += surplus.sign() * max(surplus.abs() - limit * @out_of, 0)
+    bound = limit.checked_mul(@out_of) else continue
+    written_off += surplus.sign() * max(surplus.abs() - bound, 0)
   }
 
   count * @out_of - total * share - written_off
@@ -143,6 +144,8 @@ data Scale {
   catch_ups: List<Int>,
   maximums: List<Int>,
   clock_steps: List<Duration>,
+  // How late the caller may wake up, when it's told to wait.
+  wake_errors: List<Duration> = [],
 }
 
 fn from_to(low: Int, high: Int) -> List<Int> { List.filled_by(high - low + 1, at => low + at) }
@@ -161,6 +164,54 @@ const small = Scale {
   catch_ups: from_to(1, 3),
   maximums: from_to(0, 8),
   clock_steps: from_to(-2, 3).map(minutes => minutes * 1m),
+}
+
+const common_tags: List<Text> = ["a", "b", "x:1"]
+
+const odd_tags: List<Text> = [
+  "",
+  "A",
+  "a ",
+  "ab",
+  "x",
+  "x:",
+  "x:10",
+  "x:2",
+  "y:x:1",
+  "é",
+  "e\u{301}",
+  "日本",
+]
+
+// Long runs and long windows, uneven times, and tags and prefixes that are easy to confuse. A few
+// tags are common enough to reach a high limit.
+const large = Scale {
+  calls: 1200,
+  tags: odd_tags + common_tags + common_tags + common_tags,
+  prefixes: ["", "a", "x:", "x:1", "e", "日"],
+  most_tags_on_item: 6,
+  most_rules: 8,
+  limits: from_to(1, 4) + from_to(1, 40),
+  lengths: from_to(1, 300),
+  periods: [1us, 999us, 1001us, 1s - 1us, 1.5s, 59s + 7us, 1m, 10m + 1us, 1h, 25h],
+  wholes: [10, 12, 97, 100, 1_000_003],
+  catch_ups: from_to(1, 30),
+  maximums: from_to(0, 20) + from_to(0, 300),
+  clock_steps: [-1m, -1s, -1us, 1us, 998us, 1ms, 333ms, 1s, 7s + 13us, 1m],
+  wake_errors: [-1us, 0s, 1us],
+}
+
+// The ends of each range. A whole stops at 2^48, so that the model's squares fit in 128 bits.
+const extreme = Scale {
+  ..small,
+  limits: [1, 1, 2, Int.max_value()],
+  lengths: [1, 2, 1 << 32, Int.max_value()],
+  periods: [1us, forever / 4, forever / 2, forever - 1us, forever],
+  wholes: [1, 1 << 32, 1 << 48],
+  catch_ups: [1, 2, Int.max_value()],
+  maximums: [0, 1, 2, 1 << 56],
+  clock_steps: [-forever, -forever / 4, -1us, 1us, forever / 4, forever],
+  wake_errors: [-1us, 0s],
 }
 
 fn pick<T: Copy>(edit rng: Rng, choices: [T]) -> T { choices[rng.below(choices.size)] }
@@ -182,12 +233,13 @@ fn Scale.rule(self, edit rng: Rng) -> Rule {
 }
 
 fn Scale.model(self, edit rng: Rng) -> Model {
+  tags = Set.of(@tags).keys().sorted()
   out_of = pick(edit rng, @wholes)
   Model {
-    tags: @tags.sorted(),
+    tags,
     rules: List.filled_by(rng.below(@most_rules + 1), _ => @rule(edit rng)),
     out_of,
-    shares: @tags.filter(_ => rng.below(2) == 0).map(tag => (copy tag, rng.below(out_of + 1))),
+    shares: tags.filter(_ => rng.below(2) == 0).map(tag => (copy tag, rng.below(out_of + 1))),
     max_catch_up: if rng.below(2) == 0 { none } else { pick(edit rng, @catch_ups) },
     max_passes: if rng.below(4) == 0 { none } else { pick(edit rng, @maximums) },
     max_passes_by_tag: List.filled_by(
@@ -235,6 +287,10 @@ fn compare(scale: Scale, seed: Int) -> List<Step<Int>> {
       fallback = pick(edit rng, Fallback.all)
       answer = queue.next(now, fallback)
       expect answer == model.next(now, fallback)
+      if answer is :wait(until) and rng.choice(scale.wake_errors) is some(error) {
+        now = until + error
+      }
+
       answers.push(answer)
     }
 
@@ -246,12 +302,40 @@ fn compare(scale: Scale, seed: Int) -> List<Step<Int>> {
 
 test "the queue gives the same answers as the model" (seed: Int) { _ = compare(small, seed) }
 
-test "the comparison reaches every kind of answer" {
-  answers = List.filled_by(100, seed => compare(small, seed)).flat_map(run => run)
+test "the queue agrees with the model on large policies" (seed: Int) {
+  set_time_limit(120s)
+  _ = compare(large, seed)
+}
+
+test "the queue agrees with the model at the ends of each range" (seed: Int) {
+  _ = compare(extreme, seed)
+}
+
+fn answers_at(scale: Scale, runs: Int) -> List<Step<Int>> {
+  List.filled_by(runs, seed => compare(scale, seed)).flat_map(run => run)
+}
+
+fn expect_every_kind(answers: [Step<Int>]) {
   expect answers.count(answer => answer is :item(_)) > 50
   expect answers.count(answer => answer is :relaxed(_, _)) > 50
   expect answers.count(answer => answer is :spacer) > 50
   expect answers.count(answer => answer is :wait(_)) > 50
   expect answers.count(answer => answer is :blocked) > 50
   expect answers.count(answer => answer is :empty) > 50
+}
+
+test "the comparison reaches every kind of answer" {
+  expect_every_kind(answers_at(small, 100))
+  expect_every_kind(answers_at(extreme, 400))
+}
+
+test "large runs reach high limits, long windows and uneven waits" {
+  set_time_limit(120s)
+  answers = answers_at(large, 40)
+  expect_every_kind(answers)
+  broken =
+    answers.flat_map(answer => if answer is :relaxed(_, breaches) { copy breaches } else { [] })
+  expect broken.count(breach => breach.rule.limit > 20) > 50
+  expect broken.count(breach => breach.rule.window is :releases(count) and count > 200) > 50
+  expect answers.count(answer => answer is :wait(until) and until.micros() % 1000 != 0) > 50
 }

@@ -26,9 +26,10 @@
 
 ## Other rules
 - Closest to target means the least sum of squares of how many items each tag in the mix is ahead or
-  behind. A tie goes to the item that arrived first.
+  behind. A tie goes to the item that arrived first. What's beyond `max_catch_up` is written off after
+  each release, and not before the item is chosen.
 - Among items with equally few breaches, the mix decides, and then arrival. A rule that's broken for
-  two tags is two breaches.
+  two tags is two breaches, and so is one that the policy lists twice.
 - Spacers don't count toward the mix, and an empty queue never emits one.
 - The mix never holds back an item, even one whose share is 0, when there's nothing better.
 - Tags are compared byte for byte. Their order on an item doesn't matter, and nor do repeats.

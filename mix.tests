@@ -8,6 +8,12 @@ test "a tag can't have two shares" {
   expect Mix.new(4, [("a", 1), ("a", 2)]) fails :repeated_tag("a")
 }
 
+test "a refusal names its tag" {
+  expect "{MixError.repeated_tag("a")}" == "a has more than one share"
+  expect "{MixError.share_out_of_range("a")}"
+    == "the share of a is negative, or more than the whole"
+}
+
 test "the largest shares don't overflow" {
   whole = Int.max_value()
   var balance = Balance.new(Mix.new(whole, [("a", whole), ("b", 0)]), each(none, whole))

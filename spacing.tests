@@ -200,6 +200,10 @@ test "a report names each rule and tag" {
     == ["more than 1 of a in 3600s", "more than 1 of b in 3600s", "more than 1 of b in 2 releases"]
 }
 
+test "a rule that's listed twice is reported twice" {
+  expect order(Policy { rules: [apart("a").soft(), apart("a").soft()] }, "a1 a2") == "a1 a2!a!a"
+}
+
 fn only(tag: Str) -> Mix { Mix.new(1, [(tag, 1)]) }
 
 test "an item goes next once it has been passed over its maximum number of times" {

@@ -1,0 +1,21 @@
+import spacing { Mix, Policy, Queue, Rule }
+
+test "the example in README.md plays what it says" {
+  var queue = Queue<Text>.new(Policy {
+    rules: [Rule.gap(1h, :prefix("artist:")), Rule.at_most(2, :tag("slow"), in_any: 5).soft()],
+    mix: Mix.new(3, [("pop", 2), ("jazz", 1)]),
+    max_catch_up: 3,
+    max_passes: 10,
+  })
+
+  queue.push("Neon", ["artist:Ada", "pop"])
+  queue.push("Glass", ["artist:Ada", "pop", "slow"])
+  queue.push("Sugar", ["artist:Bix", "pop"])
+  queue.push("Blue Hour", ["artist:Cole", "jazz", "slow"])
+
+  start = Moment.epoch()
+  for song in ["Neon", "Blue Hour", "Sugar"] { expect queue.next(start) == :item(song) }
+  expect queue.next(start) == :wait(start + 1h)
+  expect queue.next(start + 1h) == :item("Glass")
+  expect queue.next(start + 1h) == :empty
+}

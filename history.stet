@@ -225,9 +225,7 @@ pub fn History.obstacles(self, tags: [Text], now: Moment, enforced: Enforced) ->
   claim @explains(result, @rules, tags, now, enforced)
 
   var obstacles = Obstacles {}
-  for at, rule in @rules {
-    invariant @explains(obstacles, @rules[..at], tags, now, enforced)
-
+  for rule in @rules {
     if not enforced.includes(rule) { continue }
     spec before = obstacles
     for i, tag in tags {

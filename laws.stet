@@ -25,8 +25,6 @@ pub proof fn at_most_is_kept(
     last = log[end - 1].stamp
     prove count_up_to(log, tag, :releases(in_any), last) <= limit
     prove count_up_to(log[start..end], tag, :releases(in_any), last) <= limit
-    prove count_up_to(log[start..end], tag, :releases(in_any), last)
-      == log[start..end].count(release => release.tags.has(tag))
   }
 }
 

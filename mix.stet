@@ -27,7 +27,6 @@ pub fn Mix.new(out_of: Count, shares: [(Text, Int)]) -> Mix fails MixError {
   var mix = Mix { out_of, shares: Map() }
   for at, (tag, share) in shares {
     invariant mix.out_of == out_of and mix.targets() == shares[..at]
-    invariant is_valid_mix(out_of, shares[..at])
 
     if not 0 <= share <= out_of { fail :share_out_of_range(tag) }
     if mix.shares.put(tag, share) is not none { fail :repeated_tag(tag) }
@@ -89,7 +88,6 @@ pub fn Balance.cost(self, tags: [Text]) -> i128 {
     }
 
     proof one_more_tag(self, tags[..at], tag)
-    prove tags[..at + 1] == tags[..at] + [tag]
     tally = @tallies.get(tag) else continue
     cost += 2 * (tally.surplus - tally.share) + @out_of
   }

@@ -98,18 +98,51 @@ hard rule forbids it, there's no limit** to how many others go first.
 Where the maximum matters more than a rule does, make that rule soft, since a due item breaks those.
 
 ## What's proved
-These hold for every policy and every series of calls that return. promises.stet states them.
+These hold for every policy and every series of calls that return. promises.stet and laws.stet state
+them, and mix.stet defines the distance from a target mix.
 
+**Rules**
 - No window, of releases or of time, ever holds more of a tag than a hard rule allows.
+  `Rule.at_most`, `Rule.rate` and `Rule.gap` each give a hard rule with the meaning in the table
+  above, and `.soft()` changes nothing but that it's soft.
 - A release reports every rule that it breaks, and no other.
-- If the hard rules allow an item that's due, then it goes next, or an older one that's due does.
-- Items with identical tags leave in the order that they arrived, and none is lost or repeated.
-- While any item is permitted, the queue releases one, and it breaks a soft rule only for a due item.
 
-The proofs are checked for queues of Int. The queue never looks inside an item.
+**Which item goes**
+- If the hard rules allow an item that's due, then it goes next, or an older one that's due does.
+- Otherwise, if any item is permitted, the one that leaves the mix closest to target goes, and the
+  oldest if there's a tie. That's with or without `max_catch_up`.
+- Otherwise an item goes only if the fallback relaxes, and then one does if the hard rules allow any.
+  It's the one with the fewest breaches, then the best for the mix, then the oldest.
+- An item that no hard rule is about is never passed over more than its maximum number of times.
+- Items with identical tags leave in the order that they arrived, and none is lost or repeated.
+- `Mix.new` accepts exactly the lists with no share out of range and no tag twice, and keeps their
+  shares. `size` is the number of items that are waiting.
+
+**When none goes**
+- There's a spacer exactly when the fallback has them, and some item is held back only by windows of
+  releases. A run of spacers is always shorter than the longest such window.
+- A wait ends at the first microsecond when an item or a spacer can go. That's within the longest
+  rule's period of the last release.
+- The answer is `:blocked` only if there's no such time, and `:empty` exactly when nothing is waiting.
+  These and `:wait` leave the queue as it was.
+
+**Where the proofs stop**
+- Nothing limits how far an item slips while a hard rule forbids it, as
+  [shown above](#how-far-an-item-can-slip).
+- Times are the ones that you pass to `next`, except that one before the last release counts as the
+  time of that release. The queue can't tell when an item was really played or sent.
+- The mix is chosen one release at a time. That doesn't say that the whole order is the best there
+  is, or that the target is met.
+- They're checked for queues of Int, and of the demo's songs. The queue never looks inside an item.
 
 ## What's only tested
-The queue is compared with a slow model on random policies, in tests/model.tests. That and plain
-examples are all that check which item is best for the mix, which one is relaxed, when a spacer is
-emitted, how long a wait is, and the functions that build rules and mixes. That old releases are
-forgotten, so memory doesn't grow, is only tested too. Indexes and overflow are checked at run time.
+- That calls return, and don't panic. Indexes and overflow are checked at run time, and so is that a
+  rule's numbers are positive.
+- That with plenty of each kind, no rules and one kind to an item, the mix is met exactly in each round.
+- That old releases are forgotten, so memory doesn't grow beyond what the windows hold.
+- The defaults of a policy and of the fallback, the order of the breaches in a report, which reason
+  `Mix.new` gives for a refusal, and the wording of both.
+
+tests/model.tests also compares every answer with a slow model, on random policies of three sizes:
+small ones with many ties; large ones with 15 tags, limits up to 40, windows up to 300 releases and
+times to the microsecond; and ones at the ends of each range. Speed is only measured by hand.

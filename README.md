@@ -2,8 +2,9 @@
 
 A release queue, written in Stet, that keeps similar items apart. You tag each item, and set spacing
 rules and a target mix. The queue hands out the permitted item that keeps the mix closest to target,
-and limits how far an item slips from its turn, [unless a hard rule holds it back](#how-far-an-item-can-slip).
-It suits playlists, assembly lines and campaigns.
+and limits how far an item slips from its turn, except
+[while a hard rule holds it back](#how-far-an-item-can-slip). It suits playlists, assembly lines and
+campaigns.
 
 Add it to a program with `stet add PATH/TO/THIS/FOLDER local/spacing`.
 
@@ -121,8 +122,8 @@ them, and mix.stet defines the distance from a target mix.
 **When none goes**
 - There's a spacer exactly when the fallback has them, and some item is held back only by windows of
   releases. A run of spacers is always shorter than the longest such window.
-- A wait ends at the first microsecond when an item or a spacer can go. That's within the longest
-  rule's period of the last release.
+- A wait ends at the first microsecond when an item or a spacer can go. That's never longer after the
+  last release than the longest period in a rule.
 - The answer is `:blocked` only if there's no such time, and `:empty` exactly when nothing is waiting.
   These and `:wait` leave the queue as it was.
 

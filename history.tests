@@ -9,6 +9,15 @@ test "a long run of new tags needs no more memory than its windows hold" {
   }
 }
 
+test "mailings to many addresses each are forgotten once they leave the window" {
+  // The window holds five mailings, which is 250 addresses.
+  var history = History.new([Rule.gap(5m, :prefix("to:"))])
+  for minute in 0..400 {
+    history.record(List.filled_by(50, at => "to:{minute}.{at}"), Moment.epoch() + minute * 1m)
+    expect history.stamp_count() <= 2 * 250
+  }
+}
+
 test "a release is remembered for as long as its longest window" {
   var history = History.new([Rule.gap(1m, :tag("a")), Rule.at_most(1, :tag("a"), in_any: 1000)])
   history.record(["a"], Moment.epoch())

@@ -1,3 +1,5 @@
+import random
+
 fn History.stamp_count(self) -> Int { @stamps.values().sum(stamps => stamps.size) }
 
 test "a long run of new tags needs no more memory than its windows hold" {
@@ -16,6 +18,49 @@ test "mailings to many addresses each are forgotten once they leave the window" 
     history.record(List.filled_by(50, at => "to:{minute}.{at}"), Moment.epoch() + minute * 1m)
     expect history.stamp_count() <= 2 * 250
   }
+}
+
+type TagCount = Int where 0 <= it <= 40
+type Length = Int where 1 <= it <= 12
+
+// How many tags of the releases so far are in the window of a rule that's about them.
+fn count_needed(log: [(List<Text>, Moment)], length: Int, period: Duration, now: Moment) -> Int {
+  var count = 0
+  for at, (tags, time) in log {
+    if log.size - at < length { count += tags.count(tag => tag.starts_with("by:")) }
+    if now - time < period { count += tags.count(tag => tag.starts_with("to:")) }
+  }
+
+  count
+}
+
+test "whatever is released, at most twice as much is kept as the windows have held at once" (
+  most_tags: TagCount,
+  length: Length,
+  minutes: Length,
+  seed: Int,
+) {
+  period = minutes * 1m
+  var history =
+    History.new([Rule.at_most(1, :prefix("by:"), length), Rule.gap(period, :prefix("to:")).soft()])
+  var rng = random.new(seed), log = List<(List<Text>, Moment)>(), now = Moment.epoch(), peak = 0
+  names = 1 + rng.below(500)
+  for _ in 0..100 {
+    var tags = Set<Text>()
+    for _ in 0..rng.below(most_tags + 1) {
+      tags.add("{["by", "to", "no rule"][rng.below(3)]}:{rng.below(names)}")
+    }
+
+    now += rng.below(3) * 1m
+    history.record(tags.keys(), now)
+    log.push((tags.keys(), now))
+    peak = max(peak, count_needed(log, length, period, now))
+    expect history.stamps.size <= history.stamp_count() <= 2 * peak
+  }
+
+  // After that many more releases, everything that has left its window is gone.
+  for _ in 0..length + peak + 1 { history.record([], now + period) }
+  expect history.stamps.is_empty()
 }
 
 test "a release is remembered for as long as its longest window" {

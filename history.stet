@@ -33,8 +33,8 @@ pub type History {
   position: Size,
   // The time of the last release, or at first the earliest time that there is.
   last_time: Moment,
-  // The position at which to forget old releases again.
-  next_sweep: Int,
+  // How many more releases and stamps, taken together, to record before forgetting old ones again.
+  until_sweep: Int,
   pub readonly log: ProofOnly<List<Release>>,
 }
   claim @position == @log.size
@@ -58,7 +58,7 @@ pub fn History.new(take rules: List<Rule>) -> History {
     stamps: Map(),
     position: 0,
     last_time: earliest_time,
-    next_sweep: 0,
+    until_sweep: 0,
     log: proof_only([]),
   }
 }
@@ -108,11 +108,13 @@ pub fn History.record(edit self, tags: [Text], now: Moment) {
     )
   }
 
-  if @position >= @next_sweep { @sweep() }
+  @until_sweep -= 1 + tags.size
+  if @until_sweep <= 0 { @sweep() }
 }
 
-// Forgets the releases that have left every window. The next sweep is as many releases away as
-// there are stamps left, so sweeping takes constant time for each release, on average.
+// Forgets the releases that have left every window. The next sweep comes once as much has been
+// recorded as this one leaves. So the stamps at most double in between, and sweeping takes constant
+// time for each, on average.
 fn History.sweep(edit self) {
   claim @rules == old @rules and @log == old @log
 
@@ -136,7 +138,7 @@ fn History.sweep(edit self) {
   }
 
   @stamps.retain((_, stamps) => not stamps.is_empty())
-  @next_sweep = @position + kept
+  @until_sweep = kept
   prove every tag: Text {
     stamps_of(@stamps, tag) == still_counted(stamps_of(old @stamps, tag), @rules, tag, current)
   }

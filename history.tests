@@ -1,4 +1,5 @@
 import random
+import tasks
 
 fn History.stamp_count(self) -> Int { @stamps.values().sum(stamps => stamps.size) }
 
@@ -61,6 +62,28 @@ test "whatever is released, at most twice as much is kept as the windows have he
   // After that many more releases, everything that has left its window is gone.
   for _ in 0..length + peak + 1 { history.record([], now + period) }
   expect history.stamps.is_empty()
+}
+
+// Each list sends one burst, and from then on just enough to stay in the window.
+fn send_bursts(lists: Int, burst: Int) -> Int {
+  var history = History.new([Rule.rate(2 * burst, :prefix("list:"), per: 1h)])
+  var now = Moment.epoch(), started = List<Text>()
+  for list in 0..lists {
+    started.push("list:{list}")
+    for _ in 0..burst { history.record(started.last_items(1), now) }
+    for _ in 0..2 {
+      now += 40m
+      history.record(started, now)
+    }
+  }
+
+  history.stamps.size
+}
+
+test "the room that a burst took is given back, though its tag stays in use" {
+  // One burst takes about 64 KB, so all of them together would take 6 MB.
+  limits = tasks.Limits { memory: 2 << 20 }
+  expect tasks.isolated(limits, () => send_bursts(lists: 100, burst: 4000)) == 100
 }
 
 test "a release is remembered for as long as its longest window" {

@@ -134,6 +134,7 @@ fn History.sweep(edit self) {
       @rules.any(rule => rule.scope.covers(tag) and share_window(rule.window, stamp, current))
     })
 
+    stamps.shrink_to_fit()
     kept += stamps.size
   }
 

@@ -13,6 +13,18 @@
   limit it, the queue would have to refuse permitted items, against rules 5 and 6 below.
 - **Over what period is the mix measured?** Here, over all the items released so far. So a kind
   that has been missing makes up its shortfall in a bunch, unless the policy sets `max_catch_up`.
+- **Should `max_catch_up` keep the kinds that are behind in proportion?** Here, each tag's shortfall
+  is cut off at the same number. So when a rule keeps two kinds short of their shares, they look
+  equally far behind, and the larger share takes every place: 199 to 1 for a target of 3 to 2
+  (README.md has the example). Scaling all the shortfalls down together would keep the smaller kind
+  in play, but one missing kind would then wipe out what's remembered of the others.
+- **Who gets the places of a kind that's missing?** Here, the other kinds split them evenly, even one
+  whose share is 0. The alternative is to split them in proportion to the shares.
+- **Should the queue look ahead?** Here, it doesn't, since SPEC.md picks one item at a time. So it can
+  block, or need a spacer, where another order would have fitted every item.
+- **Should a time far in the future be believed?** Here, it is. After one release at such a time, the
+  rules of time stand still until the clock gets there, and the only way out is a new queue. The
+  alternative is to follow the clock back, which could shorten a hard gap.
 
 ## Rules that must always hold
 1. A hard spacing rule is never broken.

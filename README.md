@@ -98,6 +98,14 @@ hard rule forbids it, there's no limit** to how many others go first.
 
 Where the maximum matters more than a rule does, make that rule soft, since a due item breaks those.
 
+## Where the mix falls short
+- **With `max_catch_up`, a kind can be shut out** if a rule keeps it and another one short of their
+  shares. Ask for 3 `a` and 2 `b` in 10, give both the tag `ad`, and allow 1 `ad` in any 5. With
+  `max_catch_up: 3`, the first 200 ads are 199 `a` and 1 `b`. Without it they're 150 and 50, so leave
+  it unset if the rules can't meet the mix.
+- **A share of 0 isn't a ban.** Without `max_catch_up`, the kinds that are waiting split a missing
+  kind's places evenly. Ask for 4 `a`, 6 `b` and 0 `z` in 10, and with no `b`, 3 in 10 are `z`.
+
 ## What's proved
 These hold for every policy and every series of calls that return. promises.stet and laws.stet state
 them, and mix.stet defines the distance from a target mix.
@@ -111,7 +119,7 @@ them, and mix.stet defines the distance from a target mix.
 **Which item goes**
 - If the hard rules allow an item that's due, then it goes next, or an older one that's due does.
 - Otherwise, if any item is permitted, the one that leaves the mix closest to target goes, and the
-  oldest if there's a tie. That's with or without `max_catch_up`.
+  oldest if there's a tie. With `max_catch_up`, that's going by what hasn't been written off.
 - Otherwise an item goes only if the fallback relaxes, and then one does if the hard rules allow any.
   It's the one with the fewest breaches, then the best for the mix, then the oldest.
 - An item that no hard rule is about is never passed over more than its maximum number of times.
@@ -132,14 +140,16 @@ them, and mix.stet defines the distance from a target mix.
   [shown above](#how-far-an-item-can-slip).
 - Times are the ones that you pass to `next`, except that one before the last release counts as the
   time of that release. The queue can't tell when an item was really played or sent.
-- The mix is chosen one release at a time. That doesn't say that the whole order is the best there
-  is, or that the target is met.
+- Items are chosen one release at a time. That doesn't say that
+  [the target is met](#where-the-mix-falls-short), or that the whole order is the best there is. With
+  at most 1 `a` in any 2, a queue of `b a a` blocks after `b a`, though `a b a` would have fitted.
 - They're checked for queues of Int, and of the demo's songs. The queue never looks inside an item.
 
 ## What's only tested
 - That calls return, and don't panic. Indexes and overflow are checked at run time, and so is that a
   rule's numbers are positive.
-- That with plenty of each kind, no rules and one kind to an item, the mix is met exactly in each round.
+- That the mix is met exactly in each round, if it's all that the policy sets, its shares add up,
+  each item has one kind and there's plenty of each.
 - That old releases are forgotten, so memory doesn't grow beyond what the windows hold.
 - The defaults of a policy and of the fallback, the order of the breaches in a report, which reason
   `Mix.new` gives for a refusal, and the wording of both.

@@ -90,6 +90,15 @@ test "setting the clock back doesn't shorten a gap" {
   expect drain(edit queue, start + 6h) == "a3"
 }
 
+// See the open questions in NOTES.md.
+test "after a release at a time far in the future, gaps count from that time" {
+  var queue = queue_of(Policy { rules: [Rule.gap(1h, :tag("a"))] }, "b1")
+  expect drain(edit queue, start + 1_000_000m) == "b1"
+  push_all(edit queue, "a2 a3")
+  expect drain(edit queue, start) == "a2 until:1000060m"
+  expect drain(edit queue, start + 2h) == "until:1000060m"
+}
+
 test "the wait is for the first item that all of its rules allow" {
   rules: List<Rule> = [Rule.gap(10m, :tag("a")), Rule.gap(30m, :tag("b")), Rule.gap(40m, :tag("c"))]
   expect order(Policy { rules }, "abc1 c2 ab3") == "abc1 until:30m"
@@ -249,6 +258,32 @@ test "a shortage is made up in full, unless catching up is limited" {
   expect drain(edit queue) == "a a a a a a"
   push_all(edit queue, "a a a b b b b b b")
   expect drain(edit queue) == if limit is none { "b b b b b b a a a" } else { "b b a b a b a b b" }
+}
+
+// The next three are examples in README.md. See the open questions in NOTES.md.
+test "with limited catching up, the larger of two shares takes the places that a rule leaves them" {
+  (limit, expected): (Count?, (Int, Int)) = each((none, (150, 50)), (3, (199, 1)))
+  var queue = queue_of(
+    Policy {
+      rules: [Rule.at_most(1, :tag("x"), in_any: 5)],
+      mix: Mix.new(10, [("a", 3), ("b", 2)]),
+      max_catch_up: limit,
+    },
+    "ax bx s ".repeat(1000),
+  )
+
+  first = drain(edit queue).words().list().first_items(1000).join(" ")
+  expect (first.count("a"), first.count("b")) == expected
+}
+
+test "a missing kind's places are split evenly, even with a kind whose share is 0" {
+  policy = Policy { mix: Mix.new(10, [("a", 4), ("b", 6), ("z", 0)]) }
+  first = order(policy, "a z ".repeat(1000)).words().list().first_items(1000).join(" ")
+  expect (first.count("a"), first.count("z")) == (700, 300)
+}
+
+test "the queue doesn't look ahead, so it can block where another order would have fitted" {
+  expect order(Policy { rules: [apart("a")] }, "b1 a2 a3") == "b1 a2 blocked"
 }
 
 test "rules hold at both ends of the calendar" {

@@ -25,6 +25,10 @@
 - **Should a time far in the future be believed?** Here, it is. After one release at such a time, the
   rules of time stand still until the clock gets there, and the only way out is a new queue. The
   alternative is to follow the clock back, which could shorten a hard gap.
+- **How many different tag sets have to wait at once?** Here, thousands. Every release looks at each
+  set, so a campaign with a tag for each recipient takes quadratic time if it's pushed all at once
+  (README.md has the figures). Avoiding that would take an index of the sets, and new proofs of
+  which item goes.
 
 ## Rules that must always hold
 1. A hard spacing rule is never broken.

@@ -35,7 +35,11 @@ fn main() {
       :relaxed(song, breaches) => Console.print("{song}, despite {breaches}")
       :spacer => Console.print("(jingle)")
       :wait(until) => now = until
-      :blocked | :empty => break
+      :blocked => {
+        Console.print("The rules leave no place for the last {queue.size()}.")
+        break
+      }
+      :empty => break
     }
   }
 }
@@ -62,8 +66,11 @@ Every field is optional.
 | `Rule.gap(1h, scope)` | At least an hour between repeats. |
 
 A scope is `:tag("slow")`, or `:prefix("artist:")` to limit each tag that starts that way separately.
-A rule is hard unless you add `.soft()`. Its numbers have to be positive, or the call panics, so check
-ones from outside with `Count.of(n)` and `Period.of(duration)`.
+A rule is hard unless you add `.soft()`.
+
+A rule's numbers, a mix's whole and `max_catch_up` have to be positive, and a maximum can't be
+negative, or the program panics. So check numbers from outside with `Count.of(n)`,
+`Period.of(duration)` and, for a maximum, `Size.of(n)`.
 
 ## What goes next
 `queue.next(now, fallback)` gives the first of these that there is. A fallback is `:relax` (the
@@ -80,10 +87,19 @@ default), `:spacer`, `:relax_or_spacer` or `:wait`, and can differ from call to 
 An item that breaks a soft rule comes as `:relaxed(item, breaches)`, with each rule and tag. With
 nothing waiting, the answer is `:empty`.
 
-The queue reads no clock and saves nothing, so a new queue knows nothing of earlier releases. `next`
-takes time in proportion to the number of different tag sets that are waiting, so don't give each item
-a tag that no rule needs. In bench/main.stet, a release takes about 1 µs with a million items in 10
-sets, 30 µs with 1,000 sets, and 150 µs when each of 20,000 items has its own.
+The queue reads no clock and saves nothing, so a new queue knows nothing of earlier releases.
+
+## Speed
+Each call of `next` looks at every different tag set that's waiting, so don't give each item a tag that
+no rule needs. In bench/main.stet, a release takes about 1 µs with a million items in 10 sets, 30 µs
+with 1,000 sets, and 150 µs when each of 20,000 items has its own.
+
+- **Push a large campaign in batches** if each recipient has a tag. All at once, 10,000 take about 1 s
+  and 40,000 take 35 s. A hundred at a time, a million take 2 s, but the mix and the rules then only
+  choose among those hundred.
+- **Keep `rules` and `max_passes_by_tag` short,** since each set may be checked against all of both.
+  With 1,000 sets, a rule for each took 25 times as long as one `:prefix` rule, and a maximum for each
+  took 2 ms a release.
 
 ## How far an item can slip
 An item that no hard rule is about is never passed over more than its maximum number of times. For
@@ -146,11 +162,12 @@ them, and mix.stet defines the distance from a target mix.
 - They're checked for queues of Int, and of the demo's songs. The queue never looks inside an item.
 
 ## What's only tested
-- That calls return, and don't panic. Indexes and overflow are checked at run time, and so is that a
-  rule's numbers are positive.
+- That calls return, and don't panic. Indexes, overflow and the ranges of a policy's numbers are
+  checked at run time.
 - That the mix is met exactly in each round, if it's all that the policy sets, its shares add up,
   each item has one kind and there's plenty of each.
-- That old releases are forgotten, so memory doesn't grow beyond what the windows hold.
+- That old releases are forgotten, so the queue keeps at most twice as much of them as the rules'
+  windows have ever held at once.
 - The defaults of a policy and of the fallback, the order of the breaches in a report, which reason
   `Mix.new` gives for a refusal, and the wording of both.
 

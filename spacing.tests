@@ -260,16 +260,26 @@ test "a shortage is made up in full, unless catching up is limited" {
   expect drain(edit queue) == if limit is none { "b b b b b b a a a" } else { "b b a b a b a b b" }
 }
 
+test "a kind that was missing doesn't come back in a long bunch" {
+  policy = Policy { mix: Mix.new(2, [("a", 1), ("b", 1)]), max_catch_up: 2 }
+  var queue = queue_of(policy, "a ".repeat(20))
+  expect drain(edit queue) == "a ".repeat(20).trim()
+  push_all(edit queue, "a ".repeat(10) + "b ".repeat(10))
+  expect drain(edit queue).starts_with("b b b b a b a b a b ")
+}
+
 // The next three are examples in README.md. See the open questions in NOTES.md.
-test "with limited catching up, the larger of two shares takes the places that a rule leaves them" {
-  (limit, expected): (Count?, (Int, Int)) = each((none, (150, 50)), (3, (199, 1)))
+test "with limited catching up, two kinds both get some of the places that a rule leaves them" {
+  (share, limit, expected): (Int, Count?, (Int, Int)) =
+    each((2, 3, (101, 99)), (2, none, (150, 50)), (1, 3, (152, 48)), (1, none, (200, 0)))
+
   var queue = queue_of(
     Policy {
       rules: [Rule.at_most(1, :tag("x"), in_any: 5)],
-      mix: Mix.new(10, [("a", 3), ("b", 2)]),
+      mix: Mix.new(10, [("a", 3), ("b", share)]),
       max_catch_up: limit,
     },
-    "ax bx s ".repeat(1000),
+    "ax bx 0 ".repeat(1000),
   )
 
   first = drain(edit queue).words().list().first_items(1000).join(" ")

@@ -7,6 +7,7 @@ import ./rules { Count }
 
 // Each tag's share of the items, as so many out of every `out_of`.
 pub type Mix { out_of: Count, shares: Map<Text, Int> }
+  claim every _, share in @shares { 0 <= share <= @out_of }
 
 pub type MixError = share_out_of_range(Text) | repeated_tag(Text)
 
@@ -98,6 +99,15 @@ pub fn Balance.cost(self, tags: [Text]) -> i128 {
 pub fn Balance.record(edit self, tags: [Text]) {
   claim identical(@mix, old @mix) and @max_catch_up == old @max_catch_up
   claim @items == old @items + [tags]
+  // A kind that goes unserved is still owed all that it was, and its share of this item too.
+  claim every tag, share in @mix.shares {
+    tags.has(tag) or @shortfall(tag) == (old self).shortfall(tag) + share
+  }
+
+  // Once it's served, it's owed too little to come back in a long bunch.
+  claim every tag in tags {
+    if @max_catch_up is some(most) { @shortfall(tag) <= most * @out_of }
+  }
 
   @items = proof_only(@items + [tags])
   for tag, edit tally in @tallies {
@@ -161,6 +171,11 @@ spec fn surplus(
   after = before + (if last.has(tag) { out_of } else { 0 }) - share
   most = max_catch_up else return after
   if after > most * out_of { most * out_of } else { max(after, -most * out_of) }
+}
+
+// How far behind its share a tag is held to be when an item is chosen, times `out_of`.
+spec fn Balance.shortfall(self, tag: Text) -> Int {
+  if @tallies.get(tag) is some(tally) { -tally.surplus } else { 0 }
 }
 
 // How far the mix would be from its target after one more item with these tags. That's the sum of

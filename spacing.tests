@@ -268,6 +268,36 @@ test "a kind that was missing doesn't come back in a long bunch" {
   expect drain(edit queue).starts_with("b b b b a b a b a b ")
 }
 
+type Few = Int where 1 <= it <= 6
+
+test "with limited catching up, no kind is shut out of the places that a rule leaves" (
+  shares: [Few; 3],
+  plain_share: Share,
+  in_any: Few,
+  max_catch_up: Few,
+) {
+  whole = shares.sum(share => Int(share)) + plain_share
+  policy = Policy {
+    rules: [Rule.at_most(1, :tag("x"), in_any)],
+    mix: Mix.new(whole, [("a", shares[0]), ("b", shares[1]), ("c", shares[2])]),
+    max_catch_up,
+  }
+
+  // In this many releases, even a kind that began ahead, with a share of 1, comes to be owed more
+  // than any that was served in the last round, and then has another round in which to go.
+  round = shares.size * in_any
+  longest_absence = (2 * max_catch_up + round) * whole + round
+  var queue = queue_of(policy, "ax bx cx 0"), last_served = Map<Text, Int>()
+  for place in 1..=3 * longest_absence {
+    :item(name) = queue.next(start) else panic("a plain item is always waiting")
+    push_all(edit queue, name)
+    last_served[name] = place
+    for kind in ["ax", "bx", "cx"] {
+      expect place - (last_served.get(kind) else 0) <= longest_absence
+    }
+  }
+}
+
 // The next three are examples in README.md. See the open questions in NOTES.md.
 test "with limited catching up, two kinds both get some of the places that a rule leaves them" {
   (share, limit, expected): (Int, Count?, (Int, Int)) =

@@ -13,11 +13,6 @@
   limit it, the queue would have to refuse permitted items, against rules 5 and 6 below.
 - **Over what period is the mix measured?** Here, over all the items released so far. So a kind
   that has been missing makes up its shortfall in a bunch, unless the policy sets `max_catch_up`.
-- **Should `max_catch_up` keep the kinds that are behind in proportion?** Here, each tag's shortfall
-  is cut off at the same number. So when a rule keeps two kinds short of their shares, they look
-  equally far behind, and the larger share takes every place: 199 to 1 for a target of 3 to 2
-  (README.md has the example). Scaling all the shortfalls down together would keep the smaller kind
-  in play, but one missing kind would then wipe out what's remembered of the others.
 - **Who gets the places of a kind that's missing?** Here, the other kinds split them evenly, even one
   whose share is 0. The alternative is to split them in proportion to the shares.
 - **Should the queue look ahead?** Here, it doesn't, since SPEC.md picks one item at a time. So it can
@@ -39,11 +34,13 @@
 5. Unless an item is due, I get the permitted item that keeps the mix closest to my target.
 6. The queue only waits, emits a spacer or relaxes a rule for an item that isn't due when no item is
    permitted.
+7. None of what a kind is owed is written off while it goes unserved.
 
 ## Other rules
 - Closest to target means the least sum of squares of how many items each tag in the mix is ahead or
-  behind. A tie goes to the item that arrived first. What's beyond `max_catch_up` is written off after
-  each release, and not before the item is chosen.
+  behind. A tie goes to the item that arrived first.
+- The choice of an item sees each tag's whole shortfall. With `max_catch_up`, a release then cuts the
+  shortfalls of the item's own tags to that, counts the item, and cuts any tag's excess, in that order.
 - Among items with equally few breaches, the mix decides, and then arrival. A rule that's broken for
   two tags is two breaches, and so is one that the policy lists twice.
 - Spacers don't count toward the mix, and an empty queue never emits one.

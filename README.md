@@ -55,7 +55,7 @@ Every field is optional.
 |-|-|
 | `rules` | The spacing rules, below. |
 | `mix` | `Mix.new(10, [("pop", 6), ("jazz", 3)])` asks for 6 pop and 3 jazz in every 10 items. Tags may overlap, so the shares needn't add up. |
-| `max_catch_up` | How many items of a tag's shortfall or excess are remembered. Without it all are, so a kind that was missing for long comes back in a bunch. |
+| `max_catch_up` | How many items of a tag's excess are remembered, and of its shortfall when an item with that tag is released. Until then the shortfall keeps growing. Without it nothing is written off, so a kind that was missing for long comes back in a bunch. |
 | `max_passes` | How many later arrivals may be released ahead of an item before it's *due*. Without it, there's no limit. |
 | `max_passes_by_tag` | Other maximums for the items with certain tags, as in `[("urgent", 0)]`. If several apply, the lowest does. |
 
@@ -115,10 +115,16 @@ hard rule forbids it, there's no limit** to how many others go first.
 Where the maximum matters more than a rule does, make that rule soft, since a due item breaks those.
 
 ## Where the mix falls short
-- **With `max_catch_up`, a kind can be shut out** if a rule keeps it and another one short of their
-  shares. Ask for 3 `a` and 2 `b` in 10, give both the tag `ad`, and allow 1 `ad` in any 5. With
-  `max_catch_up: 3`, the first 200 ads are 199 `a` and 1 `b`. Without it they're 150 and 50, so leave
-  it unset if the rules can't meet the mix.
+- **Without `max_catch_up`, a kind can be shut out** if a rule keeps it and another one short of their
+  shares, so set it if the rules may not meet the mix. **Scarce places aren't shared in exact
+  proportion either way.** Give `a` and `b` both the tag `ad`, allow 1 `ad` in any 5, and the first 200
+  ads are these:
+
+  | Asked for, in 10 | Without `max_catch_up` | With `max_catch_up: 3` |
+  |-|-|-|
+  | 3 `a`, 2 `b` | 150 `a`, 50 `b` | 101 `a`, 99 `b` |
+  | 3 `a`, 1 `b` | 200 `a`, no `b` | 152 `a`, 48 `b` |
+
 - **A share of 0 isn't a ban.** Without `max_catch_up`, the kinds that are waiting split a missing
   kind's places evenly. Ask for 4 `a`, 6 `b` and 0 `z` in 10, and with no `b`, 3 in 10 are `z`.
 

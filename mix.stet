@@ -99,6 +99,7 @@ pub fn Balance.cost(self, tags: [Text]) -> i128 {
 pub fn Balance.record(edit self, tags: [Text]) {
   claim identical(@mix, old @mix) and @max_catch_up == old @max_catch_up
   claim @items == old @items + [tags]
+
   // A kind that goes unserved is still owed all that it was, and its share of this item too.
   claim every tag, share in @mix.shares {
     tags.has(tag) or @shortfall(tag) == (old self).shortfall(tag) + share
@@ -110,13 +111,17 @@ pub fn Balance.record(edit self, tags: [Text]) {
   }
 
   @items = proof_only(@items + [tags])
+  bound = @max_catch_up.map(items => i128(items) * @out_of)
   for tag, edit tally in @tallies {
-    tally.surplus -= tally.share
-    if tags.has(tag) { tally.surplus += @out_of }
-    if @max_catch_up is some(items) {
-      bound = i128(items) * @out_of
-      tally.surplus = max(-bound, min(tally.surplus, bound))
+    if tags.has(tag) {
+      // Cutting other tags' shortfalls too would make all that are far behind look alike, and the
+      // one with the largest share would take every place.
+      if bound is some(most) { tally.surplus = max(tally.surplus, -most) }
+      tally.surplus += @out_of
     }
+
+    tally.surplus -= tally.share
+    if bound is some(most) { tally.surplus = min(tally.surplus, most) }
   }
 }
 
@@ -151,8 +156,8 @@ spec fn is_valid_mix(out_of: Int, shares: [(Text, Int)]) -> Bool {
   }
 }
 
-// How far these items have put a tag ahead of its share, times `out_of`. After each item, whatever
-// is beyond `max_catch_up` is written off.
+// How far these items have put a tag ahead of its share, times `out_of`. A shortfall beyond
+// `max_catch_up` is written off just before an item with the tag, and an excess after any item.
 spec fn surplus(
   items: [List<Text>],
   tag: Text,
@@ -161,16 +166,17 @@ spec fn surplus(
   max_catch_up: Count?,
 ) -> Int {
   claim if max_catch_up is some(most) {
-    out_of < 0 or -most * out_of <= result <= most * out_of
+    out_of < 0 or result <= most * out_of
   } else {
     result == items.count(tags => tags.has(tag)) * out_of - items.size * share
   }
 
   last = items.last() else return 0
   before = surplus(items[..items.size - 1], tag, share, out_of, max_catch_up)
-  after = before + (if last.has(tag) { out_of } else { 0 }) - share
-  most = max_catch_up else return after
-  if after > most * out_of { most * out_of } else { max(after, -most * out_of) }
+  gain = (if last.has(tag) { out_of } else { 0 }) - share
+  most = max_catch_up else return before + gain
+  kept = if last.has(tag) { max(before, -most * out_of) } else { before }
+  min(kept + gain, most * out_of)
 }
 
 // How far behind its share a tag is held to be when an item is chosen, times `out_of`.

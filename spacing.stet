@@ -24,8 +24,8 @@ pub type MixError = mix.MixError
 pub data Policy {
   rules: List<Rule> = [],
   mix: Mix = Mix.any(),
-  // When a tag is more than this many items behind or ahead of its target, the rest is written off.
-  // Without it, a kind that has been missing for a long time makes all of that up in one bunch.
+  // A tag's excess is cut to this many items. So is its shortfall, but only when an item with the
+  // tag is released. Without it, a kind that has long been missing makes all of that up in a bunch.
   max_catch_up: Count? = none,
   // An item is due once this many items that arrived after it have been released. It then goes next
   // as soon as the hard rules allow. Without a maximum, an item can be passed over forever.

@@ -76,17 +76,16 @@ fn Model.distance(self, surpluses: [Int], item: Waiting) -> i128 {
 
 // How far a tag is ahead of its target, times out_of.
 fn Model.surplus(self, tag: Str, share: Int) -> Int {
-  var count = 0, total = 0, written_off = 0
+  bound = @max_catch_up?.checked_mul(@out_of)
+  var surplus = 0
   for past in @log.filter(released => not released.is_spacer) {
-    total += 1
-    if past.tags.has(tag) { count += 1 }
-    limit = @max_catch_up else continue
-    surplus = count * @out_of - total * share - written_off
-    bound = limit.checked_mul(@out_of) else continue
-    written_off += surplus.sign() * max(surplus.abs() - bound, 0)
+    is_served = past.tags.has(tag)
+    if is_served and bound is some(most) and -surplus > most { surplus = -most }
+    surplus += if is_served { @out_of - share } else { -share }
+    if bound is some(most) and surplus > most { surplus = most }
   }
 
-  count * @out_of - total * share - written_off
+  surplus
 }
 
 fn Model.next(edit self, now: Moment, fallback: Fallback) -> Step<Int> {

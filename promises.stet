@@ -73,7 +73,6 @@ spec fn Policy.is_unrestricted(self, tags: [Text]) -> Bool {
 }
 
 // An item that no hard rule is about is never passed over more than its maximum number of times.
-// There's no such limit for other items (see the open questions in NOTES.md).
 spec fn keeps_maximums<Item: Owned>(backlog: Backlog<Item>, policy: Policy) -> Bool {
   opaque
   every tags, lane in backlog.lanes {

@@ -90,7 +90,6 @@ test "setting the clock back doesn't shorten a gap" {
   expect drain(edit queue, start + 6h) == "a3"
 }
 
-// See the open questions in NOTES.md.
 test "after a release at a time far in the future, gaps count from that time" {
   var queue = queue_of(Policy { rules: [Rule.gap(1h, :tag("a"))] }, "b1")
   expect drain(edit queue, start + 1_000_000m) == "b1"
@@ -298,7 +297,7 @@ test "with limited catching up, no kind is shut out of the places that a rule le
   }
 }
 
-// The next three are examples in README.md. See the open questions in NOTES.md.
+// The next three are examples in README.md.
 test "with limited catching up, two kinds both get some of the places that a rule leaves them" {
   (share, limit, expected): (Int, Count?, (Int, Int)) =
     each((2, 3, (101, 99)), (2, none, (150, 50)), (1, 3, (152, 48)), (1, none, (200, 0)))
@@ -341,7 +340,6 @@ test "the largest limit and the longest window work like any others" {
     == "a1 b3 blocked"
 }
 
-// See the open questions in NOTES.md.
 test "other items aren't held back for a due one that they keep blocking" {
   policy = Policy { rules: [apart("a"), apart("b")], max_passes: 0 }
   expect order(policy, "a1 ab2 b3 a4 b5 c6") == "a1 b3 a4 b5 c6 ab2"

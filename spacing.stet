@@ -28,15 +28,23 @@ pub data Policy {
   // tag is released. Without it, a kind that has long been missing makes all of that up in a bunch.
   max_catch_up: Count? = none,
   // An item is due once this many items that arrived after it have been released. It then goes next
-  // as soon as the hard rules allow. Without a maximum, an item can be passed over forever.
+  // as soon as the hard rules allow. Until they do, only `max_slip` limits how far it slips.
   max_passes: Size? = none,
   // These replace `max_passes` for the items with their tags. If several apply, the lowest does.
   max_passes_by_tag: List<(Text, Size)> = [],
+  // No item is ever passed over more than this many times. One that gets there is due, and holds
+  // back every later arrival until it has gone, even if that takes spacers or a wait.
+  max_slip: Size? = none,
+}
+
+fn Policy.is_at_slip_limit(self, passes: Size) -> Bool {
+  @max_slip is some(most) and passes >= most
 }
 
 fn Policy.is_due(self, tags: [Text], passes: Size) -> Bool {
   claim result == @has_reached_maximum(tags, passes)
 
+  if @is_at_slip_limit(passes) { return true }
   if @max_passes_by_tag.any(((tag, _)) => tags.has(tag)) {
     @max_passes_by_tag.any(((tag, most)) => tags.has(tag) and passes >= most)
   } else {
@@ -61,7 +69,7 @@ pub type Step<Item: Owned> =
   | spacer
   // Nothing can be released before this time, unless another item arrives.
   | wait(Moment)
-  // Time won't help. It takes another item, or another fallback.
+  // Time won't help. It takes another fallback, or another item if none is at `max_slip`.
   | blocked
   | empty
 
@@ -128,12 +136,24 @@ pub fn Queue.next(edit self, now: Moment, fallback: Fallback = :relax) -> Step<I
     }
   }
 
+  // No other item may go, so this one alone decides the answer.
+  if @oldest_at_slip_limit() is some(tags) {
+    if @history.allows(tags, now, :hard_rules) { return @release(tags, now) }
+    return @idle(@delay_for(tags, @backlog.lanes[tags].passes, now, fallback), now)
+  }
+
   if @oldest_due(now) is some(tags) { return @release(tags, now) }
   if @best_permitted(now) is some(tags) { return @release(tags, now) }
   if fallback.may_relax and @best_relaxed(now) is some(tags) { return @release(tags, now) }
 
   proof idling_is_limited(self, now, fallback)
-  delay = @shortest_delay(now, fallback) else return :blocked
+  @idle(@shortest_delay(now, fallback), now)
+}
+
+// The answer when no item can go, given how long it is until one can, if need be after some
+// spacers.
+fn Queue.idle(edit self, shortest_delay: Duration?, now: Moment) -> Step<Item> {
+  delay = shortest_delay else return :blocked
   if delay == 0s {
     proof allowed_release_keeps_hard_rules(@history.log, @policy.rules, Release {
       tags: [],
@@ -147,6 +167,12 @@ pub fn Queue.next(edit self, now: Moment, fallback: Fallback = :relax) -> Step<I
   // A gap can be so long that it ends after the last time that a Moment can hold.
   until = Moment.checked_from_micros(@history.stamp(now).time.micros() + delay.micros())
   :wait(until else return :blocked)
+}
+
+fn Queue.oldest_at_slip_limit(self) -> List<Text>? {
+  // This saves a look at every lane.
+  if @policy.max_slip is none { return none }
+  @backlog.best_lane((_, lane) => lane.turn(), (_, lane) => @policy.is_at_slip_limit(lane.passes))
 }
 
 fn Queue.oldest_due(self, now: Moment) -> List<Text>? {

@@ -1,3 +1,5 @@
+import random
+
 const start = Moment.epoch()
 
 // An item's tags are the letters in its name, so "ab1" has the tags "a" and "b".
@@ -362,6 +364,85 @@ test "any number of items can pass a due one while a hard gap holds it back" {
   policy = Policy { rules: [Rule.gap(1h, :tag("a"))], max_passes: 3 }
   later = "b ".repeat(500)
   expect order(policy, "a a {later}") == "a {later}until:60m"
+}
+
+test "later arrivals are held back for an item at its slip limit" {
+  policy = Policy { rules: [apart("a"), apart("b")], max_slip: 3 }
+  expect order(policy, "a1 ab2 b3 a4 b5 a6 b7 a8", :spacer) == "a1 b3 a4 b5 _ ab2 _ a6 b7 a8"
+}
+
+test "if an item at its slip limit needs a spacer, another arrival doesn't help" {
+  policy = Policy { rules: [apart("a"), apart("b")], max_slip: 3 }
+  var queue = queue_of(policy, "a1 ab2 b3 a4 b5 a6 b7 a8")
+  expect drain(edit queue) == "a1 b3 a4 b5 blocked"
+  push_all(edit queue, "9")
+  expect drain(edit queue) == "blocked"
+  expect drain(edit queue, start, :spacer) == "_ ab2 9 a6 b7 a8"
+}
+
+test "an item at its slip limit holds back a later one that's due" {
+  policy = Policy { rules: [Rule.gap(1h, :tag("a"))], max_passes_by_tag: [("u", 0)], max_slip: 1 }
+  var queue = queue_of(policy, "a1 a2 3")
+  expect queue.next(start) == :item("a1") and queue.next(start) == :item("3")
+  push_all(edit queue, "u4")
+  expect queue.next(start) == :wait(start + 1h)
+  expect drain(edit queue, start + 1h) == "a2 u4"
+}
+
+test "an item at its slip limit is due, whatever its maximum, and its breaches are reported" {
+  rule = Rule.gap(1h, :tag("a")).soft()
+  var policy = Policy { rules: [rule], max_passes: each(5, none), max_slip: 1 }
+  if each(false, true) { policy.max_passes_by_tag = [("a", 9)] }
+  var queue = queue_of(policy, "a1 a2 3 4")
+  expect queue.next(start, :wait) == :item("a1") and queue.next(start, :wait) == :item("3")
+  expect queue.next(start, :wait) == :relaxed("a2", [Breach { rule, tag: "a" }])
+  expect queue.next(start, :wait) == :item("4")
+}
+
+test "a slip limit of 0 means strict arrival order" {
+  expect order(Policy { rules: [apart("a")], max_slip: 0 }, "a1 a2 b3", :spacer) == "a1 _ a2 b3"
+}
+
+test "the wait is for the oldest item at its slip limit, though a later one could go sooner" {
+  rules: List<Rule> = [Rule.gap(1h, :tag("a")), Rule.gap(10m, :tag("b")), apart("c")]
+  expect order(Policy { rules, max_slip: 0 }, "abc1 a2 b3 c4", each(Fallback.all))
+    == "abc1 until:60m"
+}
+
+test "a lower maximum lets an item take a free place before it costs a spacer" {
+  policy = Policy { rules: [apart("a")], mix: only("b"), max_slip: 3 }
+  expect order(policy, "a1 ab2 b3 ab4 b5", :spacer) == "ab2 b3 ab4 _ a1 b5"
+  expect order(Policy { ..policy, max_passes: 1 }, "a1 ab2 b3 ab4 b5", :spacer)
+    == "ab2 b3 a1 b5 ab4"
+}
+
+// Runs 1,000 cars down a line with five options and 30 cars waiting. Returns the most times that
+// any was passed over, going only by the order in which they came out.
+fn worst_slip_on_line(max_slip: Size?, seed: Int) -> Int {
+  options = [("a", 1, 2), ("b", 2, 3), ("c", 1, 3), ("d", 2, 5), ("e", 1, 5)]
+  rules = options.map(((tag, limit, in_any)) => Rule.at_most(limit, :tag(tag), in_any))
+  var queue = Queue<Int>.new(Policy { rules, max_passes: 10, max_slip })
+  var rng = random.new(seed), built = List<Int>(), arrivals = 0, worst = 0
+  while built.size < 1000 {
+    while queue.size() < 30 and arrivals < 1000 {
+      fitted = options.filter(((_, limit, in_any)) => rng.below(in_any) < limit)
+      queue.push(arrivals, fitted.map(((tag, _, _)) => copy tag))
+      arrivals += 1
+    }
+
+    step = queue.next(start, :spacer)
+    if step is :spacer { continue }
+    :item(car) = step else panic("spacers free any car")
+    worst = max(worst, built.count(other => other > car))
+    built.push(car)
+  }
+
+  worst
+}
+
+test "on a busy line, a car slips far beyond its maximum unless there's a slip limit" {
+  expect worst_slip_on_line(none, 1) > 100
+  expect worst_slip_on_line(20, each(1..=5)) == 20
 }
 
 unique type Ticket { number: Int }

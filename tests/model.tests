@@ -17,6 +17,7 @@ data Model {
   max_catch_up: Count?,
   max_passes: Size?,
   max_passes_by_tag: List<(Text, Size)>,
+  max_slip: Size?,
   waiting: List<Waiting> = [],
   log: List<Released> = [],
 }
@@ -49,7 +50,18 @@ fn Waiting.breaches(self, reached: [Breach]) -> List<Breach> {
   reached.filter(breach => @tags.has(breach.tag))
 }
 
+fn Model.is_at_limit(self, item: Waiting) -> Bool {
+  @max_slip is some(most) and item.passes == most
+}
+
+// The waiting items, less those that arrived after one that's at the limit.
+fn Model.not_held_back(self) -> [Waiting] {
+  at = @waiting.find_where(item => @is_at_limit(item)) else return @waiting
+  @waiting[..at + 1]
+}
+
 fn Model.is_due(self, item: Waiting) -> Bool {
+  if @is_at_limit(item) { return true }
   own = @max_passes_by_tag.filter(((tag, _)) => item.tags.has(tag)).map(((_, most)) => most).min()
   (own else @max_passes) is some(most) and item.passes >= most
 }
@@ -60,7 +72,7 @@ fn Model.may_go(self, reached: [Breach], item: Waiting, may_relax: Bool) -> Bool
 
 fn Model.may_any_go(self, spacers: Int, time: Moment, may_relax: Bool) -> Bool {
   reached = @limits_reached(spacers, time)
-  @waiting.any(item => @may_go(reached, item, may_relax))
+  @not_held_back().any(item => @may_go(reached, item, may_relax))
 }
 
 // The sum of the squared differences between each tag's count and its target, after this item.
@@ -95,7 +107,7 @@ fn Model.next(edit self, now: Moment, fallback: Fallback) -> Step<Int> {
   may_relax = fallback is :relax | :relax_or_spacer
   reached = @limits_reached(0, time)
   surpluses = @shares.map(((tag, share)) => @surplus(tag, share))
-  candidates = @waiting.filter(item => @may_go(reached, item, may_relax))
+  candidates = @not_held_back().filter(item => @may_go(reached, item, may_relax))
   choice = candidates.first_where(item => @is_due(item)) else candidates.min_by(
     item => (item.breaches(reached).size, @distance(surpluses, item), item.id)
   )
@@ -245,6 +257,7 @@ fn Scale.model(self, edit rng: Rng) -> Model {
       rng.below(3),
       _ => (pick(edit rng, @tags), Size(pick(edit rng, @maximums))),
     ),
+    max_slip: if rng.below(2) == 0 { none } else { pick(edit rng, @maximums) },
   }
 }
 
@@ -266,6 +279,7 @@ fn queue_for(model: Model) -> Queue<Int> {
     max_catch_up: model.max_catch_up,
     max_passes: model.max_passes,
     max_passes_by_tag: model.max_passes_by_tag,
+    max_slip: model.max_slip,
   })
 }
 

@@ -68,6 +68,7 @@ pub type Backlog<Item: Owned> {
   claim every key, lane in @lanes {
     is_lane_key(key) and lane.entries.size > 0 and lane.is_sound(@released, @arrivals)
   }
+  claim share_no_turns(@lanes)
 
 pub fn Backlog.new() -> Backlog<Item> {
   claim result.lanes.size == 0 and result.released.size == 0

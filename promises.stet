@@ -51,8 +51,15 @@ spec fn Queue.all_rules_allow(self, tags: [Text], now: Moment) -> Bool {
   }
 }
 
-// An item is still within its limit if it's below each maximum that applies to it.
+spec fn Policy.is_below_slip_limit(self, passes: Int) -> Bool {
+  if @max_slip is some(most) { passes < most } else { true }
+}
+
+// An item is still within its limit if it's below each maximum that applies to it, and `max_slip`
+// applies to them all.
 spec fn Policy.has_reached_maximum(self, tags: [Text], passes: Int) -> Bool {
+  if not @is_below_slip_limit(passes) { return true }
+
   own = @max_passes_by_tag.filter(entry => tags.has(entry.0))
   if own.size > 0 {
     return not every entry in own { passes < entry.1 }
@@ -63,6 +70,28 @@ spec fn Policy.has_reached_maximum(self, tags: [Text], passes: Int) -> Bool {
 
 spec fn Queue.is_overdue(self, tags: [Text], turn: Int) -> Bool {
   @policy.has_reached_maximum(tags, times_passed(turn, @backlog.released))
+}
+
+spec fn Queue.may_slip(self, turn: Int) -> Bool {
+  @policy.is_below_slip_limit(times_passed(turn, @backlog.released))
+}
+
+// Whether a waiting item that arrived before this turn is at the slip limit.
+spec fn Queue.is_held_back(self, turn: Int) -> Bool {
+  opaque
+  any _, lane in @backlog.lanes {
+    any ticket in lane.tickets() { ticket.0 < turn and not @may_slip(ticket.0) }
+  }
+}
+
+// No item has been passed over more than `most` times, whether it's waiting or has gone.
+spec fn keeps_slip_limit<Item: Owned>(backlog: Backlog<Item>, most: Int) -> Bool {
+  opaque
+  released = backlog.released
+  (every at, turn in released { times_passed(turn, released[..at]) <= most })
+    and every _, lane in backlog.lanes {
+      every ticket in lane.tickets() { times_passed(ticket.0, released) <= most }
+    }
 }
 
 // Whether no hard rule is about any of these tags.
@@ -121,11 +150,13 @@ spec fn Queue.reports_breaches(self, tags: [Text], now: Moment, step: Step<Item>
 }
 
 // If the hard rules allow an overdue item, wherever it is in its lane, then that item goes, or an
-// older one that's overdue too.
+// older one that's overdue too. Here and below, the slip limit counts as a hard rule.
 spec fn Queue.serves_overdue(self, before: Queue<Item>, now: Moment, step: Step<Item>) -> Bool {
   every tags, lane in before.backlog.lanes {
     every ticket in lane.tickets() {
-      if before.is_overdue(tags, ticket.0) and before.hard_rules_allow(tags, now) {
+      if before.is_overdue(tags, ticket.0)
+          and before.hard_rules_allow(tags, now)
+          and not before.is_held_back(ticket.0) {
         step.has_item()
           and @last_turn() <= ticket.0
           and before.is_overdue(@last_tags(), @last_turn())
@@ -136,8 +167,8 @@ spec fn Queue.serves_overdue(self, before: Queue<Item>, now: Moment, step: Step<
 
 // While some item is permitted, the queue releases one, and relaxes a rule only for an overdue one.
 spec fn Queue.avoids_fallback(self, before: Queue<Item>, now: Moment, step: Step<Item>) -> Bool {
-  every tags, _ in before.backlog.lanes {
-    if before.all_rules_allow(tags, now) {
+  every tags, lane in before.backlog.lanes {
+    if before.all_rules_allow(tags, now) and not before.is_held_back(lane.turn()) {
       step is :item(_) or (step is :relaxed(_, _) and before.is_overdue(@last_tags(), @last_turn()))
     }
   }
@@ -161,7 +192,7 @@ spec fn Queue.suits_mix_as_well(
 spec fn Queue.levels_mix(self, before: Queue<Item>, now: Moment, step: Step<Item>) -> Bool {
   every tags, lane in before.backlog.lanes {
     every ticket in lane.tickets() {
-      if before.all_rules_allow(tags, now) {
+      if before.all_rules_allow(tags, now) and not before.is_held_back(ticket.0) {
         step.has_item()
           and (before.is_overdue(@last_tags(), @last_turn())
             or before.suits_mix_as_well(@last_tags(), @last_turn(), tags, ticket.0))
@@ -178,11 +209,12 @@ spec fn Fallback.has_spacers(self) -> Bool { self is :spacer | :relax_or_spacer 
 // overdue or the fallback relaxes.
 spec fn Queue.can_release(self, now: Moment, fallback: Fallback) -> Bool {
   any tags, lane in @backlog.lanes {
-    if fallback.relaxes() or @is_overdue(tags, lane.turn()) {
-      @hard_rules_allow(tags, now)
-    } else {
-      @all_rules_allow(tags, now)
-    }
+    not @is_held_back(lane.turn())
+      and if fallback.relaxes() or @is_overdue(tags, lane.turn()) {
+        @hard_rules_allow(tags, now)
+      } else {
+        @all_rules_allow(tags, now)
+      }
   }
 }
 
@@ -242,7 +274,8 @@ spec fn Queue.is_within_reach(
 
 spec fn Queue.can_go_on(self, time: Moment, fallback: Fallback) -> Bool {
   any tags, lane in @backlog.lanes {
-    @is_within_reach(tags, times_passed(lane.turn(), @backlog.released), time, fallback)
+    not @is_held_back(lane.turn())
+      and @is_within_reach(tags, times_passed(lane.turn(), @backlog.released), time, fallback)
   }
 }
 

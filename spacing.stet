@@ -83,6 +83,7 @@ pub type Queue<Item: Owned> {
   claim identical(@balance.mix, @policy.mix) and @balance.max_catch_up == @policy.max_catch_up
   claim keeps_hard_rules(@history.log, @policy.rules)
   claim keeps_maximums(@backlog, @policy)
+  claim if @policy.max_slip is some(most) { keeps_slip_limit(@backlog, most) }
 
 pub fn Queue.new(take policy: Policy) -> Queue<Item> {
   claim identical(result.policy, old policy)
@@ -139,6 +140,7 @@ pub fn Queue.next(edit self, now: Moment, fallback: Fallback = :relax) -> Step<I
   // No other item may go, so this one alone decides the answer.
   if @oldest_at_slip_limit() is some(tags) {
     if @history.allows(tags, now, :hard_rules) { return @release(tags, now) }
+    proof idling_is_limited(self, now, fallback, tags)
     return @idle(@delay_for(tags, @backlog.lanes[tags].passes, now, fallback), now)
   }
 
@@ -146,7 +148,7 @@ pub fn Queue.next(edit self, now: Moment, fallback: Fallback = :relax) -> Step<I
   if @best_permitted(now) is some(tags) { return @release(tags, now) }
   if fallback.may_relax and @best_relaxed(now) is some(tags) { return @release(tags, now) }
 
-  proof idling_is_limited(self, now, fallback)
+  proof idling_is_limited(self, now, fallback, @backlog.lanes.key_at(0))
   @idle(@shortest_delay(now, fallback), now)
 }
 
@@ -170,6 +172,18 @@ fn Queue.idle(edit self, shortest_delay: Duration?, now: Moment) -> Step<Item> {
 }
 
 fn Queue.oldest_at_slip_limit(self) -> List<Text>? {
+  claim if result is some(tags) {
+    @backlog.lanes.get(tags) is some(lane) and not @may_slip(lane.turn())
+  }
+
+  claim every tags, lane in @backlog.lanes {
+    @is_held_back(lane.turn()) == (result is some(oldest) and tags != oldest)
+  }
+
+  claim every turn: Int {
+    @is_held_back(turn) == (result is some(oldest) and @backlog.lanes[oldest].turn() < turn)
+  }
+
   // This saves a look at every lane.
   if @policy.max_slip is none { return none }
   @backlog.best_lane((_, lane) => lane.turn(), (_, lane) => @policy.is_at_slip_limit(lane.passes))
@@ -230,6 +244,7 @@ fn Queue.best_relaxed(self, now: Moment) -> List<Text>? {
 
 fn Queue.release(edit self, tags: [Text], now: Moment) -> Step<Item> {
   proved require @backlog.lanes.has(tags) and @hard_rules_allow(tags, now)
+  proved require not @is_held_back(@backlog.lanes[tags].turn())
   proved require may_pass_others(@backlog, @policy, @backlog.lanes[tags].turn())
   claim identical(@policy, old @policy)
   claim result.has_item() and @accounts_for(old self, now, result)
@@ -247,6 +262,7 @@ fn Queue.release(edit self, tags: [Text], now: Moment) -> Step<Item> {
   @balance.record(tags)
   item = @backlog.pop(tags)
   proof pop_keeps_maximums(old @backlog, @backlog, @policy, tags, item)
+  proof pop_keeps_slip_limit(old self, @backlog, tags, item)
   if breaches.is_empty() { :item(item) } else { :relaxed(item, breaches) }
 }
 
@@ -255,7 +271,7 @@ fn Queue.shortest_delay(self, now: Moment, fallback: Fallback) -> Duration? {
   claim if result is some(delay) { delay >= 0s }
   claim every later: Moment {
     if later >= now {
-      @can_go_on(later, fallback)
+      (any tags, lane in @backlog.lanes { @is_within_reach(tags, lane.passes, later, fallback) })
         == (result is some(delay) and @history.has_passed(delay, now, later))
     }
   }

@@ -19,6 +19,17 @@ spec fn Lane.passes_at(self, at: Int, released: [Size]) -> Int {
   if 0 <= at < @entries.size { times_passed(@entries.items()[at].turn, released) } else { 0 }
 }
 
+spec fn share_no_turns<Item: Owned>(lanes: Map<List<Text>, Lane<Item>>) -> Bool {
+  opaque
+  every key, lane in lanes {
+    every other_key, other in lanes {
+      every ticket in lane.tickets() {
+        every other_ticket in other.tickets() { key == other_key or ticket.0 != other_ticket.0 }
+      }
+    }
+  }
+}
+
 pub proof fn same_tags_share_a_lane(a: [Text], b: [Text]) {
   require is_lane_key(a), is_lane_key(b), have_same_tags(a, b)
   claim a == b

@@ -14,9 +14,16 @@ proof fn allowed_release_keeps_hard_rules(log: [Release], rules: [Rule], release
   claim keeps_hard_rules(log + [release], rules)
 }
 
-// Whatever holds an item back is a release that's still in some rule's window.
-proof fn idling_is_limited<Item: Owned>(queue: Queue<Item>, now: Moment, fallback: Fallback) {
-  require not queue.backlog.lanes.is_empty(), not queue.can_release(now, fallback)
+// The slip limit doesn't hold back the lane with these tags, so whatever does is a release that's
+// still in some rule's window.
+proof fn idling_is_limited<Item: Owned>(
+  queue: Queue<Item>,
+  now: Moment,
+  fallback: Fallback,
+  tags: [Text],
+) {
+  require queue.backlog.lanes.has(tags), not queue.is_held_back(queue.backlog.lanes[tags].turn())
+  require not queue.can_release(now, fallback)
   claim every step: Step<Item> {
     if queue.falls_back_exactly(now, fallback, step) { queue.limits_idling(fallback, step) }
   }
@@ -31,7 +38,6 @@ proof fn idling_is_limited<Item: Owned>(queue: Queue<Item>, now: Moment, fallbac
 
     if step is :blocked {
       breach_needs_recent_release(queue, latest_time)
-      tags = queue.backlog.lanes.key_at(0)
       passes = times_passed(queue.backlog.lanes[tags].turn(), queue.backlog.released)
       prove not queue.is_within_reach(tags, passes, latest_time, fallback)
     }
@@ -78,6 +84,32 @@ proof fn pop_keeps_maximums<Item: Owned>(
         not policy.has_reached_maximum(tags, times_passed(ticket.0, after.released) - 1)
       }
     }
+  } by {
+    prove identical(lane.tickets(), after.tickets(tags))
+    prove before.lanes.has(tags)
+    prove before.lanes[tags].tickets()[if tags == key { at + 1 } else { at }].0 == ticket.0
+    prove times_passed(ticket.0, after.released)
+      == times_passed(ticket.0, before.released) + Int(ticket.0 < turn)
+  }
+}
+
+proof fn pop_keeps_slip_limit<Item: Owned>(
+  queue: Queue<Item>,
+  after: Backlog<Item>,
+  key: [Text],
+  item: Item,
+) {
+  spec before = queue.backlog
+
+  require before.lanes.has(key), after.has_popped(before, key, item)
+  require not queue.is_held_back(before.lanes[key].turn())
+
+  claim if queue.policy.max_slip is some(most) { keeps_slip_limit(after, most) }
+
+  most = queue.policy.max_slip else return
+  turn = before.lanes[key].turn()
+  prove every tags, lane in after.lanes {
+    every at, ticket in lane.tickets() { times_passed(ticket.0, after.released) <= most }
   } by {
     prove identical(lane.tickets(), after.tickets(tags))
     prove before.lanes.has(tags)

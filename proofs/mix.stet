@@ -25,10 +25,5 @@ proof fn one_more_tag(balance: Balance, tags: [Text], tag: Text) {
     )
   } else {
     prove not balance.mix.shares.has(tag)
-    sum_same(
-      targets,
-      ((each, share)) => square(balance.surplus_after(tags + [tag], each, share)),
-      ((each, share)) => square(balance.surplus_after(tags, each, share)),
-    )
   }
 }

@@ -21,8 +21,6 @@ None.
 - An item is passed over each time that one which arrived after it is released first. Older items and
   spacers don't count.
 - An item's maximum follows from its tags.
-- An item at `max_slip` is due, whatever its maximum. While hard rules forbid it, it alone decides
-  between a spacer, a wait and `:blocked`. If several are at the limit, the oldest decides.
 - The mix is measured over all the items released, apart from what's written off.
 - A missing kind's places go to whichever item leaves the mix closest, and a share of 0 isn't a ban.
 - The queue doesn't look ahead, so it can block, or need a spacer, where another order would have

@@ -2,9 +2,8 @@
 
 A release queue, written in Stet, that keeps similar items apart. You tag each item, and set spacing
 rules and a target mix. The queue hands out the permitted item that keeps the mix closest to target,
-and limits how far an item slips from its turn, except
-[while a hard rule holds it back](#how-far-an-item-can-slip). It suits playlists, assembly lines and
-campaigns.
+and can [limit how far an item slips](#how-far-an-item-can-slip) from its turn. It suits playlists,
+assembly lines and campaigns.
 
 Add it to a program with `stet add PATH/TO/THIS/FOLDER local/spacing`.
 
@@ -56,8 +55,9 @@ Every field is optional.
 | `rules` | The spacing rules, below. |
 | `mix` | `Mix.new(10, [("pop", 6), ("jazz", 3)])` asks for 6 pop and 3 jazz in every 10 items. Tags may overlap, so the shares needn't add up. |
 | `max_catch_up` | How many items of a tag's excess are remembered, and of its shortfall when an item with that tag is released. Until then the shortfall keeps growing. Without it nothing is written off, so a kind that was missing for long comes back in a bunch. |
-| `max_passes` | How many later arrivals may be released ahead of an item before it's *due*. Without it, there's no limit. |
+| `max_passes` | How many later arrivals may be released ahead of an item before it's *due*, and goes as soon as the hard rules allow. |
 | `max_passes_by_tag` | Other maximums for the items with certain tags, as in `[("urgent", 0)]`. If several apply, the lowest does. |
+| `max_slip` | A firm limit on how many later arrivals are released ahead of any item. An item at that limit is due, and holds back all that arrived after it. 0 means strict arrival order. It [costs spacers and waits](#how-far-an-item-can-slip). |
 
 | Rule | Meaning |
 |-|-|
@@ -68,9 +68,9 @@ Every field is optional.
 A scope is `:tag("slow")`, or `:prefix("artist:")` to limit each tag that starts that way separately.
 A rule is hard unless you add `.soft()`.
 
-A rule's numbers, a mix's whole and `max_catch_up` have to be positive, and a maximum can't be
-negative, or the program panics. So check numbers from outside with `Count.of(n)`,
-`Period.of(duration)` and, for a maximum, `Size.of(n)`.
+A rule's numbers, a mix's whole and `max_catch_up` have to be positive, and a maximum or `max_slip`
+can't be negative, or the program panics. So check numbers from outside with `Count.of(n)`,
+`Period.of(duration)` and, for those last two, `Size.of(n)`.
 
 ## What goes next
 `queue.next(now, fallback)` gives the first of these that there is. A fallback is `:relax` (the
@@ -84,6 +84,9 @@ default), `:spacer`, `:relax_or_spacer` or `:wait`, and can differ from call to 
    push another item.
 6. `:blocked`, if time won't help. The items stay queued, and need another arrival or fallback.
 
+While an item is at `max_slip`, the answer is the one that it would get if it were the only item
+waiting, so another arrival changes nothing. If several are at that limit, the oldest decides.
+
 An item that breaks a soft rule comes as `:relaxed(item, breaches)`, with each rule and tag. With
 nothing waiting, the answer is `:empty`.
 
@@ -92,7 +95,7 @@ The queue reads no clock and saves nothing, so a new queue knows nothing of earl
 ## Speed
 Each call of `next` looks at every different tag set that's waiting, so don't give each item a tag that
 no rule needs. In bench/main.stet, a release takes about 1 µs with a million items in 10 sets, 30 µs
-with 1,000 sets, and 150 µs when each of 20,000 items has its own.
+with 1,000 sets, and 150 µs when each of 20,000 items has its own. `max_slip` adds up to a fifth.
 
 - **Push a large campaign in batches** if each recipient has a tag. All at once, 10,000 take about 1 s
   and 40,000 take 35 s. A hundred at a time, a million take 2 s, but the mix and the rules then only
@@ -103,8 +106,8 @@ with 1,000 sets, and 150 µs when each of 20,000 items has its own.
 
 ## How far an item can slip
 An item that no hard rule is about is never passed over more than its maximum number of times. For
-other items, the maximum only says when they're due. Nothing is held back for a due item, so **while a
-hard rule forbids it, there's no limit** to how many others go first.
+other items, the maximum only says when they're due. **Without `max_slip`, there's no limit** to how
+many others go first while a hard rule forbids a due item.
 
 - With a hard `Rule.gap(1h, …)`, it's passed by whatever else is released in that hour.
 - With two hard-limited tags, it can wait for as long as other items keep one or the other at its
@@ -113,6 +116,26 @@ hard rule forbids it, there's no limit** to how many others go first.
   even then it needs a spacer or an item with neither tag.
 
 Where the maximum matters more than a rule does, make that rule soft, since a due item breaks those.
+
+**Set `max_slip` for a firm limit.** Once an item has been passed that many times, nothing that arrived
+after it is released until it has gone, not even an item that's due, and no fallback changes that. The
+item is due, whatever its maximum, so it breaks soft rules if it has to. It never breaks a hard one.
+
+The cost is that the queue stands idle while a hard rule forbids that item, though others could go.
+- Under a rule of time, everything behind it waits, for up to the rule's whole period.
+- Under `Rule.at_most`, it takes spacers. **With a fallback that has none, such as the default, the
+  answer is `:blocked`, and another arrival won't help.** Ask again with `:spacer` or `:relax_or_spacer`.
+
+To pay that less often, set `max_passes` lower than `max_slip`. An item is then due early, and takes
+the first place that the hard rules leave it, while others still flow. Only one that finds no such
+place before `max_slip` stops the queue. A maximum at or above `max_slip` makes no item due any sooner.
+
+This is one run of 1,000 cars, with five hard-limited options, 30 cars waiting and `max_passes: 10`:
+
+| `max_slip` | unset | 40 | 20 | 10 | 0 |
+|-|-|-|-|-|-|
+| Most times that a car was passed | 124 | 40 | 20 | 10 | 0 |
+| Spacers | 160 | 197 | 286 | 394 | 912 |
 
 ## Where the mix falls short
 - **Without `max_catch_up`, a kind can be shut out** if a rule keeps it and another one short of their
@@ -130,7 +153,7 @@ Where the maximum matters more than a rule does, make that rule soft, since a du
 
 ## What's proved
 These hold for every policy and every series of calls that return. promises.stet and laws.stet state
-them, and mix.stet defines the distance from a target mix.
+them, and mix.stet has the distance from a target mix and what's written off.
 
 **Rules**
 - No window, of releases or of time, ever holds more of a tag than a hard rule allows.
@@ -138,13 +161,22 @@ them, and mix.stet defines the distance from a target mix.
   above, and `.soft()` changes nothing but that it's soft.
 - A release reports every rule that it breaks, and no other.
 
+**Slipping**
+- With `max_slip`, no item is ever passed over more than that many times, whatever its tags, the rules
+  and the fallbacks. Below, that counts as a hard rule: an item at the limit is due, and the ones that
+  arrived after it aren't allowed, and have no say in a spacer, a wait or a block.
+- An item that no hard spacing rule is about is never passed over more than its maximum number of times.
+
+**Catching up**
+- None of what a kind is owed is written off while it goes unserved. Just after it's served, it's owed
+  at most `max_catch_up` items, if that's set.
+
 **Which item goes**
 - If the hard rules allow an item that's due, then it goes next, or an older one that's due does.
 - Otherwise, if any item is permitted, the one that leaves the mix closest to target goes, and the
   oldest if there's a tie. With `max_catch_up`, that's going by what hasn't been written off.
 - Otherwise an item goes only if the fallback relaxes, and then one does if the hard rules allow any.
   It's the one with the fewest breaches, then the best for the mix, then the oldest.
-- An item that no hard rule is about is never passed over more than its maximum number of times.
 - Items with identical tags leave in the order that they arrived, and none is lost or repeated.
 - `Mix.new` accepts exactly the lists with no share out of range and no tag twice, and keeps their
   shares. `size` is the number of items that are waiting.
@@ -158,8 +190,8 @@ them, and mix.stet defines the distance from a target mix.
   These and `:wait` leave the queue as it was.
 
 **Where the proofs stop**
-- Nothing limits how far an item slips while a hard rule forbids it, as
-  [shown above](#how-far-an-item-can-slip).
+- Without `max_slip`, nothing limits how far an item slips while a hard rule forbids it, as
+  [shown above](#how-far-an-item-can-slip). With it, the limit is on passes, and not on time.
 - Times are the ones that you pass to `next`, except that one before the last release counts as the
   time of that release. The queue can't tell when an item was really played or sent.
 - Items are chosen one release at a time. That doesn't say that
@@ -172,6 +204,7 @@ them, and mix.stet defines the distance from a target mix.
   checked at run time.
 - That the mix is met exactly in each round, if it's all that the policy sets, its shares add up,
   each item has one kind and there's plenty of each.
+- That with `max_catch_up`, kinds that have shares and compete under one rule all keep being served.
 - That old releases are forgotten, so the queue keeps at most twice as much of them as the rules'
   windows have ever held at once.
 - The defaults of a policy and of the fallback, the order of the breaches in a report, which reason

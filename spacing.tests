@@ -417,12 +417,12 @@ test "a lower maximum lets an item take a free place before it costs a spacer" {
 }
 
 // Runs 1,000 cars down a line with five options and 30 cars waiting. Returns the most times that
-// any was passed over, going only by the order in which they came out.
-fn worst_slip_on_line(max_slip: Size?, seed: Int) -> Int {
+// any was passed over, going only by the order in which they came out, and the number of spacers.
+fn run_line(max_slip: Size?, seed: Int) -> (Int, Int) {
   options = [("a", 1, 2), ("b", 2, 3), ("c", 1, 3), ("d", 2, 5), ("e", 1, 5)]
   rules = options.map(((tag, limit, in_any)) => Rule.at_most(limit, :tag(tag), in_any))
   var queue = Queue<Int>.new(Policy { rules, max_passes: 10, max_slip })
-  var rng = random.new(seed), built = List<Int>(), arrivals = 0, worst = 0
+  var rng = random.new(seed), built = List<Int>(), arrivals = 0, worst = 0, spacers = 0
   while built.size < 1000 {
     while queue.size() < 30 and arrivals < 1000 {
       fitted = options.filter(((_, limit, in_any)) => rng.below(in_any) < limit)
@@ -430,19 +430,30 @@ fn worst_slip_on_line(max_slip: Size?, seed: Int) -> Int {
       arrivals += 1
     }
 
-    step = queue.next(start, :spacer)
-    if step is :spacer { continue }
-    :item(car) = step else panic("spacers free any car")
-    worst = max(worst, built.count(other => other > car))
-    built.push(car)
+    match queue.next(start, :spacer) {
+      :item(car) => {
+        worst = max(worst, built.count(other => other > car))
+        built.push(car)
+      }
+      :spacer => spacers += 1
+      else => panic("spacers free any car")
+    }
   }
 
-  worst
+  (worst, spacers)
 }
 
-test "on a busy line, a car slips far beyond its maximum unless there's a slip limit" {
-  expect worst_slip_on_line(none, 1) > 100
-  expect worst_slip_on_line(20, each(1..=5)) == 20
+// README.md has these figures.
+test "on a busy line, a lower slip limit costs more spacers" {
+  expect run_line(none, 1) == (124, 160)
+  expect run_line(40, 1) == (40, 197)
+  expect run_line(20, 1) == (20, 286)
+  expect run_line(10, 1) == (10, 394)
+  expect run_line(0, 1) == (0, 912)
+}
+
+test "on a busy line, cars reach the slip limit and go no further" {
+  expect run_line(20, each(1..=5)).0 == 20
 }
 
 unique type Ticket { number: Int }

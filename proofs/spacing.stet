@@ -31,9 +31,13 @@ proof fn idling_is_limited<Item: Owned>(
   prove every step: Step<Item> {
     if queue.falls_back_exactly(now, fallback, step) { queue.limits_idling(fallback, step) }
   } by {
+    if step is :spacer and queue.can_go_on(now, fallback) {
+      spacers_are_limited(queue, now, fallback)
+    }
+
     if step is :wait(until) {
-      breach_needs_recent_release(queue, until - 1us)
       prove queue.can_go_on(until, fallback) and not queue.can_go_on(until - 1us, fallback)
+      waiting_is_limited(queue, until - 1us, until, fallback)
     }
 
     if step is :blocked {
@@ -41,6 +45,43 @@ proof fn idling_is_limited<Item: Owned>(
       passes = times_passed(queue.backlog.lanes[tags].turn(), queue.backlog.released)
       prove not queue.is_within_reach(tags, passes, latest_time, fallback)
     }
+  }
+}
+
+proof fn spacers_are_limited<Item: Owned>(queue: Queue<Item>, now: Moment, fallback: Fallback) {
+  require queue.can_go_on(now, fallback), not queue.can_release(now, fallback)
+  claim queue.limits_idling(fallback, :spacer)
+
+  // An item that's within reach, and yet can't go, is held back by a window of releases.
+  prove every rule in queue.policy.rules {
+    every tag: Text {
+      if rule.window is :releases(_)
+          and would_break(queue.history.log, rule, tag, queue.history.stamp(now)) {
+        queue.limits_idling(fallback, :spacer)
+      }
+    }
+  }
+}
+
+proof fn waiting_is_limited<Item: Owned>(
+  queue: Queue<Item>,
+  too_soon: Moment,
+  until: Moment,
+  fallback: Fallback,
+) {
+  require queue.can_go_on(until, fallback), not queue.can_go_on(too_soon, fallback)
+  claim any rule in queue.policy.rules { queue.may_outlast(rule, too_soon.micros()) }
+
+  // Only a rule of time can bring an item within reach during a wait.
+  prove every tags: List<Text> {
+    every passes: Int {
+      if queue.is_within_reach(tags, passes, until, fallback)
+          and not queue.is_within_reach(tags, passes, too_soon, fallback) {
+        any rule in queue.policy.rules { queue.may_outlast(rule, too_soon.micros()) }
+      }
+    }
+  } by {
+    breach_needs_recent_release(queue, too_soon)
   }
 }
 

@@ -35,14 +35,12 @@ proof fn idling_is_limited<Item: Owned>(
       spacers_are_limited(queue, now, fallback)
     }
 
-    if step is :wait(until) {
-      prove queue.can_go_on(until, fallback) and not queue.can_go_on(until - 1us, fallback)
-      waiting_is_limited(queue, until - 1us, until, fallback)
-    }
-
+    if step is :wait(until) { waiting_is_limited(queue, until - 1us, until, fallback) }
     if step is :blocked {
       breach_needs_recent_release(queue, latest_time)
       passes = times_passed(queue.backlog.lanes[tags].turn(), queue.backlog.released)
+
+      // Some rule forbids this lane even at the end of the calendar.
       prove not queue.is_within_reach(tags, passes, latest_time, fallback)
     }
   }

@@ -4,24 +4,31 @@
 None.
 
 ## Rules that must always hold
-1. A hard spacing rule is never broken, even for an item at `max_slip`.
+1. No release breaks a hard rule of the policy in force, counting all that has carried over, even for
+   an item at `max_slip`.
 2. I'm told of every soft rule that a release breaks, and of none that it keeps.
 3. An item that has been passed over its maximum number of times goes next as soon as the hard rules
    allow it. If several are due, the oldest goes first.
-4. Items with identical tags leave in the order that they arrived, and no item is lost or repeated.
+4. Items with identical tags are released in the order that they arrived. Every item that I push is
+   waiting, released or withdrawn, and only one of those.
 5. Unless an item is due, I get the permitted item that keeps the mix closest to my target.
 6. The queue only waits, emits a spacer or relaxes a rule for an item that isn't due when no item is
    permitted.
-7. None of what a kind is owed is written off while it goes unserved.
-8. With `max_slip` set, no item is ever passed over more than that many times, whatever its tags, the
-   rules and the fallbacks. That counts as a hard rule in 3, 5 and 6: nothing that arrived after an
-   item at the limit is allowed or permitted until that item has gone.
+7. None of what a kind is owed is written off while it goes unserved, unless a new policy changes or
+   drops its share.
+8. With `max_slip` set, an item that has been passed over that many times, or more under an earlier
+   policy, is never passed again, whatever its tags, the rules and the fallbacks. That counts as a hard
+   rule in 3, 5 and 6: nothing that arrived after an item at the limit is allowed or permitted until
+   that item is released or withdrawn.
+9. Nothing but a release changes how often an item has been passed.
+10. A restored queue answers every series of calls exactly as the one that was saved would have.
 
 ## Other rules
 - An item is passed over each time that one which arrived after it is released first. Older items and
   spacers don't count.
 - An item's maximum follows from its tags.
-- The mix is measured over all the items released, apart from what's written off.
+- A tag's mix is measured over all the items released since its share became the fraction that it is,
+  apart from what's written off. A tag with no share isn't measured, which differs from a share of 0.
 - A missing kind's places go to whichever item leaves the mix closest, and a share of 0 isn't a ban.
 - The queue doesn't look ahead, so it can block, or need a spacer, where another order would have
   fitted every item.
@@ -33,11 +40,17 @@ None.
   two tags is two breaches, and so is one that the policy lists twice.
 - Spacers don't count toward the mix, and an empty queue never emits one.
 - The mix never holds back an item, even one whose share is 0, when there's nothing better.
-- Tags are compared byte for byte. Their order on an item doesn't matter, and nor do repeats.
+- Tags are compared byte for byte. Their order on an item doesn't matter, and nor do repeats, so the
+  list of waiting items and a withdrawal's test get them sorted, with no repeats.
 - A time that's earlier than the last release counts as the time of that release, so setting the
   clock back never shortens a gap.
 - A time far in the future is believed. After a release at such a time, the rules of time stand still
   until the clock gets there.
 - If a wait would end after the last time that a Moment can hold, the answer is `:blocked`.
 - A mix is refused if a share is negative or more than the whole, or if a tag has two shares.
+- The time of the last release outlasts a restore and a change of policy, even if no rule counts that
+  release.
+- Each change of policy forgets what the policy before it didn't count, even if nothing was released
+  under that one.
+- A withdrawal asks my test once about each waiting item, but not in arrival order.
 - Thousands of different tag sets may wait at once. It needn't be fast with more.

@@ -55,6 +55,21 @@ fn Lane.pop(edit self, released: ProofOnly<List<Size>>, arrivals: ProofOnly<Size
   entry
 }
 
+// An item that's waiting, its tags, sorted and without repeats, and how many times it has been
+// passed over. The item and the tags are borrowed from the queue.
+pub data Waiting<Item: Owned> { item: read Item, tags: [Text], passes: Size }
+
+// Each entry with its turn, from the front.
+fn Lane.list(self, tags: [Text]) -> List<(Size, Waiting<Item>)> {
+  var list = List<(Size, Waiting<Item>)>(), passes = @passes
+  for entry in @entries {
+    list.push((entry.turn, Waiting { item: entry.item, tags, passes }))
+    passes -= entry.extra_passes
+  }
+
+  list
+}
+
 pub type Backlog<Item: Owned> {
   // A lane's key is its tags, sorted and without repeats. No lane is empty.
   pub readonly lanes: Map<List<Text>, Lane<Item>>,
@@ -90,6 +105,14 @@ pub fn Backlog.push(edit self, take item: Item, tags: [Text]) {
   lane.entries.push_back(Entry { item, turn: @arrivals })
   @arrivals += 1
   @size += 1
+}
+
+// Every item with its turn, in order of arrival.
+pub fn Backlog.list(self) -> List<(Size, Waiting<Item>)> {
+  var list = List<(Size, Waiting<Item>)>()
+  for tags, lane in @lanes { list.append(lane.list(tags)) }
+  list.sort_by_int(((turn, _)) => turn)
+  list
 }
 
 // Returns the key of the eligible lane with the lowest rank. Eligibility costs more to work out, so

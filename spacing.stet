@@ -20,6 +20,7 @@ pub type Count = rules.Count
 pub type Period = rules.Period
 pub type Mix = mix.Mix
 pub type MixError = mix.MixError
+pub type Waiting<Item: Owned> = backlog.Waiting<Item>
 
 pub data Policy {
   rules: List<Rule> = [],
@@ -104,6 +105,10 @@ pub fn Queue.size(self) -> Size {
 
   @backlog.size
 }
+
+// The items that are waiting, in the order that they arrived. The list borrows from the queue, so
+// copy what you need from it before you change the queue.
+pub fn Queue.waiting(self) -> List<Waiting<Item>> { @backlog.list().map(((_, waiting)) => waiting) }
 
 // Adds an item. The order of its tags doesn't matter, and nor do repeats.
 pub fn Queue.push(edit self, take item: Item, tags: [Text]) {

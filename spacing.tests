@@ -456,11 +456,27 @@ test "on a busy line, cars reach the slip limit and go no further" {
   expect run_line(20, each(1..=5)).0 == 20
 }
 
+// Each waiting item with its passes, as in "a2:3 a4:2".
+fn listed(queue: Queue<Text>) -> Text {
+  queue.waiting().map(waiting => "{waiting.item}:{waiting.passes}").join(" ")
+}
+
+test "the waiting items are listed in arrival order, with their tags and passes" {
+  var queue = queue_of(Policy { rules: [Rule.gap(1h, :tag("a"))] }, "")
+  expect queue.waiting().is_empty()
+  push_all(edit queue, "a1 a2 3 bab4 5 a6 7")
+  expect drain(edit queue) == "a1 3 5 7 until:60m"
+  push_all(edit queue, "8")
+  expect listed(queue) == "a2:3 bab4:2 a6:1 8:0"
+  expect queue.waiting().map(waiting => waiting.tags.join(",")) == ["a", "a,b", "a", ""]
+}
+
 unique type Ticket { number: Int }
 
 test "an item needn't be one that can be copied" {
   var queue = Queue<Ticket>.new(Policy {})
   queue.push(Ticket { number: 7 }, [])
+  expect queue.waiting().map(waiting => waiting.item.number) == [7]
   expect queue.next(start) is :item(ticket) and ticket.number == 7
 }
 

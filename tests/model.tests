@@ -283,6 +283,11 @@ fn queue_for(model: Model) -> Queue<Int> {
   })
 }
 
+fn expect_same_list(queue: Queue<Int>, model: Model) {
+  expect queue.waiting().map(waiting => (Int(waiting.item), copy waiting.tags, Int(waiting.passes)))
+    == model.waiting.map(item => (item.id, item.tags.keys().sorted(), item.passes))
+}
+
 // Runs both through the same random steps, and returns the queue's answers.
 fn compare(scale: Scale, seed: Int) -> List<Step<Int>> {
   var rng = random.new(seed), answers = List<Step<Int>>(), now = Moment.epoch()
@@ -308,6 +313,7 @@ fn compare(scale: Scale, seed: Int) -> List<Step<Int>> {
     }
 
     expect queue.size() == model.waiting.size
+    if id % 25 == 0 { expect_same_list(queue, model) }
   }
 
   answers

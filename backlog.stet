@@ -25,6 +25,12 @@ pub fn Lane.turn(self) -> Size {
   @entries[0].turn
 }
 
+// Adds an entry at the back that has already been passed over this many times.
+fn Lane.push(edit self, take item: Item, turn: Size, passes: Size) {
+  if edit @entries.last() is some(last) { last.extra_passes -= passes } else { @passes = passes }
+  @entries.push_back(Entry { item, turn, extra_passes: passes })
+}
+
 // Counts a pass against every entry that arrived before this turn.
 fn Lane.pass(edit self, turn: Size, released: ProofOnly<List<Size>>, arrivals: ProofOnly<Size>) {
   proved require @is_sound(released, arrivals)
@@ -53,6 +59,24 @@ fn Lane.pop(edit self, released: ProofOnly<List<Size>>, arrivals: ProofOnly<Size
   entry = @entries.pop_front() else panic("no lane is empty")
   @passes -= entry.extra_passes
   entry
+}
+
+// Removes the items that meet the test, and returns each with its turn, from the front.
+fn Lane.withdraw(
+  edit self,
+  is_unwanted: fn(Item) -> Bool,
+  released: ProofOnly<List<Size>>,
+  arrivals: ProofOnly<Size>,
+) -> List<(Size, Item)> {
+  var kept = Lane<Item> { entries: Deque() }, withdrawn = List<(Size, Item)>()
+  while not @entries.is_empty() {
+    passes = @passes
+    Entry { item, turn, .. } = @pop(released, arrivals)
+    if is_unwanted(item) { withdrawn.push((turn, item)) } else { kept.push(item, turn, passes) }
+  }
+
+  self = kept
+  withdrawn
 }
 
 // An item that's waiting, its tags, sorted and without repeats, and how many times it has been
@@ -185,6 +209,21 @@ pub fn Backlog.pop(edit self, key: [Text]) -> Item {
   @released = proof_only(@released + [entry.turn])
   @size -= 1
   take entry.item
+}
+
+// Removes the items that meet the test, and returns each with its turn, in order of arrival.
+pub fn Backlog.withdraw(edit self, is_unwanted: fn(Item, [Text]) -> Bool) -> List<(Size, Item)> {
+  var withdrawn = List<(Size, Item)>()
+  for tags, edit lane in @lanes {
+    withdrawn.append(
+      lane.withdraw(item => is_unwanted(item, tags), @released, proof_only(@arrivals))
+    )
+  }
+
+  @lanes.retain((_, lane) => not lane.entries.is_empty())
+  @size -= withdrawn.size
+  withdrawn.sort_by_int(((turn, _)) => turn)
+  withdrawn
 }
 
 fn lane_key(tags: [Text]) -> List<Text> {

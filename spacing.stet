@@ -68,9 +68,10 @@ pub type Step<Item: Owned> =
   | relaxed(Item, List<Breach>)
   // Fill one place with something that has no tags, such as a jingle or an empty carrier.
   | spacer
-  // Nothing can be released before this time, unless another item arrives.
+  // Nothing can be released before this time, unless the items or the policy change.
   | wait(Moment)
-  // Time won't help. It takes another fallback, or another item if none is at `max_slip`.
+  // Time won't help. It takes another fallback or policy, a withdrawal, or another item if none is
+  // at `max_slip`.
   | blocked
   | empty
 
@@ -116,6 +117,16 @@ pub fn Queue.push(edit self, take item: Item, tags: [Text]) {
   claim identical(self, Queue { ..old self, backlog: @backlog })
 
   @backlog.push(item, tags)
+}
+
+// Removes every waiting item that meets the test, and returns them in the order that they arrived.
+// That isn't a release, so it passes nothing and counts toward no rule or mix. The test is given
+// each item and its tags once, but not in order of arrival.
+pub fn Queue.withdraw(edit self, is_unwanted: fn(Item, [Text]) -> Bool) -> List<Item> {
+  tickets = @backlog.withdraw(is_unwanted)
+  var items = List<Item>()
+  for (_, item) in take tickets { items.push(item) }
+  items
 }
 
 // Releases the next item, or says what to do instead. An item or a spacer counts as released at

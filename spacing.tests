@@ -471,12 +471,57 @@ test "the waiting items are listed in arrival order, with their tags and passes"
   expect queue.waiting().map(waiting => waiting.tags.join(",")) == ["a", "a,b", "a", ""]
 }
 
+fn withdraw_all(edit queue: Queue<Text>, names: Str) -> Text {
+  queue.withdraw((name, _) => names.words().has(name)).join(" ")
+}
+
+test "withdrawing an item at its slip limit frees what it held back" {
+  policy = Policy { rules: [apart("a"), apart("b")], max_slip: 3 }
+  var queue = queue_of(policy, "a1 ab2 b3 a4 b5 a6 b7 a8")
+  expect drain(edit queue) == "a1 b3 a4 b5 blocked"
+  expect withdraw_all(edit queue, "b7 ab2") == "ab2 b7"
+  expect queue.size() == 2
+  expect drain(edit queue) == "a6 blocked"
+}
+
+test "a withdrawal frees nothing that another item at the slip limit holds back" {
+  var queue = queue_of(Policy { rules: [Rule.gap(1h, :tag("a"))], max_slip: 1 }, "a1 a2 a3 4 5")
+  expect drain(edit queue) == "a1 4 until:60m"
+  expect withdraw_all(edit queue, "a2") == "a2"
+  expect drain(edit queue) == "until:60m"
+  expect withdraw_all(edit queue, "a3") == "a3"
+  expect drain(edit queue) == "5"
+}
+
+test "a withdrawal leaves the other items' passes as they were" {
+  var queue = queue_of(Policy { rules: [Rule.gap(1h, :tag("a"))] }, "a1 a2 3 a4 5 a6 7")
+  expect drain(edit queue) == "a1 3 5 7 until:60m"
+  expect listed(queue) == "a2:3 a4:2 a6:1"
+  expect withdraw_all(edit queue, "a4") == "a4" and listed(queue) == "a2:3 a6:1"
+  expect withdraw_all(edit queue, "a2") == "a2" and listed(queue) == "a6:1"
+  expect withdraw_all(edit queue, "a1") == "" and listed(queue) == "a6:1"
+}
+
+test "a withdrawal's test is given each item and its tags once" {
+  var queue = queue_of(Policy {}, "b1 bab2 3 b4"), asked = List<Text>()
+  withdrawn = queue.withdraw((name, tags) => {
+    asked.push("{name}:{tags.join(",")}")
+    tags.has("b")
+  })
+
+  expect withdrawn == ["b1", "bab2", "b4"]
+  expect asked.sorted() == ["3:", "b1:b", "b4:b", "bab2:a,b"]
+  expect queue.withdraw((_, _) => true) == ["3"] and queue.next(start) == :empty
+}
+
 unique type Ticket { number: Int }
 
 test "an item needn't be one that can be copied" {
   var queue = Queue<Ticket>.new(Policy {})
   queue.push(Ticket { number: 7 }, [])
-  expect queue.waiting().map(waiting => waiting.item.number) == [7]
+  queue.push(Ticket { number: 8 }, [])
+  expect queue.waiting().map(waiting => waiting.item.number) == [7, 8]
+  expect queue.withdraw((each, _) => each.number == 8).map(each => each.number) == [8]
   expect queue.next(start) is :item(ticket) and ticket.number == 7
 }
 

@@ -141,6 +141,12 @@ fn Model.next(edit self, now: Moment, fallback: Fallback) -> Step<Int> {
   :wait(enough)
 }
 
+fn Model.withdraw(edit self, is_unwanted: fn(Waiting) -> Bool) -> List<Int> {
+  ids = @waiting.filter(is_unwanted).map(item => item.id)
+  @waiting.retain(item => not ids.has(item.id))
+  ids
+}
+
 // What a run's policy and calls are drawn from.
 data Scale {
   calls: Int,
@@ -288,13 +294,32 @@ fn expect_same_list(queue: Queue<Int>, model: Model) {
     == model.waiting.map(item => (item.id, item.tags.keys().sorted(), item.passes))
 }
 
-// Runs both through the same random steps, and returns the queue's answers.
-fn compare(scale: Scale, seed: Int) -> List<Step<Int>> {
+fn withdraw_some(scale: Scale, edit rng: Rng, edit queue: Queue<Int>, edit model: Model) {
+  one_in = 1 + rng.below(4)
+  tag = pick(edit rng, scale.tags)
+  has_tag = rng.below(2) == 0
+  expect queue.withdraw((id, tags) => id % one_in == 0 and tags.has(tag) == has_tag)
+    == model.withdraw(item => item.id % one_in == 0 and item.tags.has(tag) == has_tag)
+}
+
+// Makes one of the calls that neither push nor release.
+fn interrupt(scale: Scale, edit rng: Rng, edit queue: Queue<Int>, edit model: Model) {
+  withdraw_some(scale, edit rng, edit queue, edit model)
+  expect_same_list(queue, model)
+}
+
+// Runs both through the same random steps, with about this many interruptions, and returns the
+// queue's answers.
+fn compare(scale: Scale, seed: Int, interruptions: Int = 0) -> List<Step<Int>> {
   var rng = random.new(seed), answers = List<Step<Int>>(), now = Moment.epoch()
   var model = scale.model(edit rng)
   var queue = queue_for(model)
   push_chance = 2 + rng.below(4)
   for id in 0..scale.calls {
+    while interruptions > 0 and rng.below(scale.calls) < interruptions {
+      interrupt(scale, edit rng, edit queue, edit model)
+    }
+
     if rng.below(10) < push_chance {
       tags = List.filled_by(rng.below(scale.most_tags_on_item + 1), _ => pick(edit rng, scale.tags))
       queue.push(id, tags)
@@ -328,6 +353,19 @@ test "the queue agrees with the model on large policies" (seed: Int) {
 
 test "the queue agrees with the model at the ends of each range" (seed: Int) {
   _ = compare(extreme, seed)
+}
+
+test "the queue agrees with the model when it's interrupted" (seed: Int) {
+  set_time_limit(120s)
+  for interruptions in [8, 50] {
+    _ = compare(small, seed, interruptions)
+    _ = compare(extreme, seed, interruptions)
+  }
+}
+
+test "the queue agrees with the model on large policies when it's interrupted" (seed: Int) {
+  set_time_limit(120s)
+  _ = compare(large, seed, interruptions: 20)
 }
 
 fn answers_at(scale: Scale, runs: Int) -> List<Step<Int>> {

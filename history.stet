@@ -112,6 +112,13 @@ pub fn History.record(edit self, tags: [Text], now: Moment) {
   if @until_sweep <= 0 { @sweep() }
 }
 
+// The new rules only see the releases that the old ones still count, however long ago the last
+// sweep was.
+pub fn History.set_rules(edit self, take rules: List<Rule>) {
+  @sweep()
+  @rules = rules
+}
+
 // Forgets the releases that have left every window. The next sweep comes once as much has been
 // recorded as this one leaves. So the stamps at most double in between, and sweeping takes constant
 // time for each, on average.

@@ -73,6 +73,27 @@ pub fn Balance.new(mix: Mix, max_catch_up: Count?) -> Balance {
   Balance { out_of: mix.out_of, max_catch_up, tallies, mix: proof_only(mix), items: proof_only([]) }
 }
 
+// A tag whose share is the same fraction as before keeps its surplus, less any excess beyond the
+// new `max_catch_up`. Any other starts level.
+pub fn Balance.set_mix(edit self, mix: Mix, max_catch_up: Count?) {
+  var next = Balance.new(mix, max_catch_up)
+  for tag, edit tally in next.tallies {
+    tally.surplus = @carried_surplus(tag, tally.share, mix.out_of)
+    if max_catch_up is some(most) { tally.surplus = min(tally.surplus, i128(most) * mix.out_of) }
+  }
+
+  self = next
+}
+
+fn Balance.carried_surplus(self, tag: Str, share: Int, out_of: Count) -> i128 {
+  tally = @tallies.get(tag) else return 0
+  if i128(tally.share) * out_of != i128(share) * @out_of { return 0 }
+
+  // A surplus is made of shares and wholes, so the division is exact. Multiplying by the new whole
+  // first could overflow.
+  tally.surplus / tally.share.gcd(@out_of) * share.gcd(out_of)
+}
+
 // Ranks a release by how far it would leave the mix from its target, which is the sum of the
 // squares of the surpluses. Every release takes each tag's share from its surplus, leaving some s.
 // For the item's own tags it then adds `out_of`, so the square grows by out_of * (2s + out_of).

@@ -20,3 +20,13 @@ test "the largest shares don't overflow" {
   for _ in 0..1000 { balance.record(["b"]) }
   expect balance.cost(["a"]) < balance.cost([]) < balance.cost(["b"])
 }
+
+test "a surplus carries over exactly, between the smallest wholes and the largest" {
+  var balance = Balance.new(Mix.new(3, [("a", 1), ("b", 2)]), none)
+  for _ in 0..1000 { balance.record(["a"]) }
+  for third in [Int.max_value() / 3, Int.max_value() / 3 - 1, 7, 1] {
+    balance.set_mix(Mix.new(3 * third, [("b", 2 * third), ("a", third)]), Int.max_value())
+    expect balance.tallies["a"].surplus == i128(third) * 2000
+    expect balance.tallies["b"].surplus == i128(third) * -2000
+  }
+}

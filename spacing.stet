@@ -100,6 +100,15 @@ pub fn Queue.new(take policy: Policy) -> Queue<Item> {
   }
 }
 
+// Waiting items keep their order and their passes. The new rules count an earlier release for a tag
+// only if an old rule about that tag still counts it. A tag keeps its shortfall or excess only if
+// its share is the same fraction as before.
+pub fn Queue.set_policy(edit self, take policy: Policy) {
+  @history.set_rules(policy.rules)
+  @balance.set_mix(policy.mix, policy.max_catch_up)
+  @policy = policy
+}
+
 // The number of items that are waiting.
 pub fn Queue.size(self) -> Size {
   claim result == @backlog.lanes.map((_, lane) => lane.tickets().size).sum()

@@ -20,6 +20,16 @@ data Model {
   max_slip: Size?,
   waiting: List<Waiting> = [],
   log: List<Released> = [],
+  // How many releases came before this policy, and the surpluses that it took over.
+  earlier_releases: Int = 0,
+  carried: Map<Text, Int> = Map(),
+}
+
+fn is_covered(tag: Str, rule: Rule) -> Bool {
+  match rule.scope {
+    :tag(name) => tag == name
+    :prefix(start) => tag.starts_with(start)
+  }
 }
 
 // The rules that an item with every tag would break, if it came after this many spacers.
@@ -27,12 +37,7 @@ fn Model.limits_reached(self, spacers: Int, time: Moment) -> List<Breach> {
   var breaches = List<Breach>()
   for rule in @rules {
     for tag in @tags {
-      is_covered = match rule.scope {
-        :tag(name) => tag == name
-        :prefix(start) => tag.starts_with(start)
-      }
-
-      if not is_covered { continue }
+      if not is_covered(tag, rule) { continue }
       others = match rule.window {
         :releases(count) =>
           @log.last_items(max(count - 1 - spacers, 0)).count(past => past.tags.has(tag))
@@ -50,8 +55,9 @@ fn Waiting.breaches(self, reached: [Breach]) -> List<Breach> {
   reached.filter(breach => @tags.has(breach.tag))
 }
 
+// One that's beyond the limit, after a change of policy, counts as at it.
 fn Model.is_at_limit(self, item: Waiting) -> Bool {
-  @max_slip is some(most) and item.passes == most
+  @max_slip is some(most) and item.passes >= most
 }
 
 // The waiting items, less those that arrived after one that's at the limit.
@@ -89,8 +95,8 @@ fn Model.distance(self, surpluses: [Int], item: Waiting) -> i128 {
 // How far a tag is ahead of its target, times out_of.
 fn Model.surplus(self, tag: Str, share: Int) -> Int {
   bound = @max_catch_up?.checked_mul(@out_of)
-  var surplus = 0
-  for past in @log.filter(released => not released.is_spacer) {
+  var surplus = @carried.get(tag) else 0
+  for past in @log[@earlier_releases..].filter(released => not released.is_spacer) {
     is_served = past.tags.has(tag)
     if is_served and bound is some(most) and -surplus > most { surplus = -most }
     surplus += if is_served { @out_of - share } else { -share }
@@ -145,6 +151,34 @@ fn Model.withdraw(edit self, is_unwanted: fn(Waiting) -> Bool) -> List<Int> {
   ids = @waiting.filter(is_unwanted).map(item => item.id)
   @waiting.retain(item => not ids.has(item.id))
   ids
+}
+
+// Whether a rule would count this tag of the release at `at` against a next release, at the time of
+// the last one.
+fn Model.carries_over(self, at: Int, tag: Str) -> Bool {
+  @rules.any(
+    rule => is_covered(tag, rule) and match rule.window {
+      :releases(count) => @log.size - at <= count - 1
+      :time(period) => @log[@log.size - 1].time - @log[at].time < period
+    }
+  )
+}
+
+// Takes the policy of `fresh`, which has no items or releases.
+fn Model.set_policy(edit self, fresh: Model) {
+  var next = Model { ..fresh, waiting: @waiting, log: @log, earlier_releases: @log.size }
+  for at, edit past in next.log { past.tags.retain(tag => @carries_over(at, tag)) }
+  for (tag, share) in next.shares {
+    (_, old_share) = @shares.first_where(((other, _)) => other == tag) else continue
+    if i128(share) * @out_of != i128(old_share) * next.out_of { continue }
+    scaled = i128(@surplus(tag, old_share)) * next.out_of
+    expect scaled % @out_of == 0
+    var surplus = scaled / @out_of
+    if next.max_catch_up is some(most) { surplus = min(surplus, i128(most) * next.out_of) }
+    next.carried[tag] = Int(surplus)
+  }
+
+  self = next
 }
 
 // What a run's policy and calls are drawn from.
@@ -267,6 +301,31 @@ fn Scale.model(self, edit rng: Rng) -> Model {
   }
 }
 
+// A policy to follow this one. It often keeps some of the rules, and some shares' fractions under
+// another whole, which a policy drawn afresh seldom would.
+fn Scale.successor(self, edit rng: Rng, model: Model) -> Model {
+  var next = @model(edit rng)
+  next.rules = (model.rules.filter(_ => rng.below(2) == 0) + next.rules).first_items(@most_rules)
+  out_of = pick(edit rng, [
+    next.out_of,
+    model.out_of,
+    model.out_of * 2,
+    model.out_of * 3 / 2,
+    model.out_of / 2,
+  ])
+  if not 1 <= out_of <= 1 << 48 { return next }
+
+  next.out_of = out_of
+  next.shares = next.shares.map(((tag, _)) => (copy tag, rng.below(out_of + 1)))
+  for (tag, share) in model.shares {
+    if rng.below(4) == 0 { continue }
+    next.shares.retain(((other, _)) => other != tag)
+    next.shares.push((tag, Int(i128(share) * out_of / model.out_of)))
+  }
+
+  next
+}
+
 // The model reads a rule's fields, and the queue gets the rule as a caller would ask for it.
 fn ask_for(rule: Rule) -> Rule {
   hard = match rule.window {
@@ -278,15 +337,15 @@ fn ask_for(rule: Rule) -> Rule {
   if rule.is_soft { hard.soft() } else { hard }
 }
 
-fn queue_for(model: Model) -> Queue<Int> {
-  Queue.new(Policy {
+fn policy_of(model: Model) -> Policy {
+  Policy {
     rules: model.rules.map(ask_for),
     mix: Mix.new(model.out_of, model.shares),
     max_catch_up: model.max_catch_up,
     max_passes: model.max_passes,
     max_passes_by_tag: model.max_passes_by_tag,
     max_slip: model.max_slip,
-  })
+  }
 }
 
 fn expect_same_list(queue: Queue<Int>, model: Model) {
@@ -304,7 +363,16 @@ fn withdraw_some(scale: Scale, edit rng: Rng, edit queue: Queue<Int>, edit model
 
 // Makes one of the calls that neither push nor release.
 fn interrupt(scale: Scale, edit rng: Rng, edit queue: Queue<Int>, edit model: Model) {
-  withdraw_some(scale, edit rng, edit queue, edit model)
+  match rng.below(3) {
+    0 => withdraw_some(scale, edit rng, edit queue, edit model)
+    1 => {
+      model.set_policy(scale.successor(edit rng, model))
+      queue.set_policy(policy_of(model))
+    }
+    // The model isn't told, since this should change no answer.
+    else => queue.set_policy(policy_of(model))
+  }
+
   expect_same_list(queue, model)
 }
 
@@ -313,7 +381,7 @@ fn interrupt(scale: Scale, edit rng: Rng, edit queue: Queue<Int>, edit model: Mo
 fn compare(scale: Scale, seed: Int, interruptions: Int = 0) -> List<Step<Int>> {
   var rng = random.new(seed), answers = List<Step<Int>>(), now = Moment.epoch()
   var model = scale.model(edit rng)
-  var queue = queue_for(model)
+  var queue = Queue<Int>.new(policy_of(model))
   push_chance = 2 + rng.below(4)
   for id in 0..scale.calls {
     while interruptions > 0 and rng.below(scale.calls) < interruptions {

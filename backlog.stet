@@ -226,6 +226,44 @@ pub fn Backlog.withdraw(edit self, is_unwanted: fn(Item, [Text]) -> Bool) -> Lis
   withdrawn
 }
 
+// All that's saved of the waiting items but the items themselves. The entries are in order of
+// arrival, and each has the index of its tags in `tag_sets`.
+pub data SavedBacklog { tag_sets: List<List<Text>>, entries: List<SavedEntry> }
+pub data SavedEntry { tag_set: Size, passes: Size }
+
+pub fn SavedBacklog.of<Item: Owned>(waiting: [Waiting<Item>]) -> SavedBacklog {
+  var indexes = Map<List<Text>, Size>(), entries = List<SavedEntry>()
+  for each in waiting {
+    tag_set = indexes.get_or_insert(each.tags, indexes.size)
+    entries.push(SavedEntry { tag_set, passes: each.passes })
+  }
+
+  SavedBacklog { tag_sets: indexes.keys(), entries }
+}
+
+// Returns none if no backlog would have been saved that way.
+pub fn Backlog.restore(saved: SavedBacklog, take items: List<Item>) -> Backlog<Item>? {
+  require items.size == saved.entries.size
+
+  // Whatever passed an item passed all the older ones too.
+  if not saved.entries.map(entry => -entry.passes).is_sorted() { return none }
+  most_passes = saved.entries.first()?.passes else 0
+  arrivals = try Size.of(items.size + most_passes)
+  keys = saved.tag_sets.map(tags => lane_key(tags))
+
+  var lanes = Map<List<Text>, Lane<Item>>()
+  for at, item in take items {
+    entry = saved.entries[at]
+    edit lane = lanes.get_or_insert(try keys.get(entry.tag_set), Lane { entries: Deque() })
+
+    // Turns start again at the oldest item. Each release that passed that one and not this one had
+    // arrived between them.
+    lane.push(item, at + most_passes - entry.passes, entry.passes)
+  }
+
+  Backlog { lanes, size: saved.entries.size, arrivals, released: proof_only([]) }
+}
+
 fn lane_key(tags: [Text]) -> List<Text> {
   claim is_lane_key(result) and have_same_tags(result, tags)
 

@@ -18,6 +18,11 @@ fn share_window(window: Window, earlier: Stamp, later: Stamp) -> Bool {
   }
 }
 
+// Whether any rule would count an earlier release of the tag against a later one.
+fn is_counted(rules: [Rule], tag: Str, earlier: Stamp, later: Stamp) -> Bool {
+  rules.any(rule => rule.scope.covers(tag) and share_window(rule.window, earlier, later))
+}
+
 const earliest_time =
   Moment.checked_from_micros(-(1 << 59)) else panic("a Moment goes back this far")
 
@@ -137,10 +142,7 @@ fn History.sweep(edit self) {
         }
     }
 
-    stamps.retain(stamp => {
-      @rules.any(rule => rule.scope.covers(tag) and share_window(rule.window, stamp, current))
-    })
-
+    stamps.retain(stamp => is_counted(@rules, tag, stamp, current))
     stamps.shrink_to_fit()
     kept += stamps.size
   }
@@ -157,6 +159,48 @@ fn History.sweep(edit self) {
     sweeping_is_safe(stamps_of(old @stamps, tag), @log, @rules, tag, current)
   }
 }
+
+// A release with just the tags that a rule still counts. `skipped` is how many releases came
+// between it and the one that's saved before it.
+pub data SavedRelease { skipped: Size, time: Moment, tags: Set<Text> }
+
+// The releases that a rule still counts, oldest first.
+pub fn History.save(self) -> List<SavedRelease> {
+  if @position == 0 { return [] }
+
+  // The last release is always saved, since the next one's place and time follow from it.
+  var counted = Map<Stamp, List<Text>>()
+  counted[Stamp { position: @position - 1, time: @last_time }] = []
+  current = Stamp { position: @position, time: @last_time }
+  for tag, stamps in @stamps {
+    for stamp in stamps {
+      if is_counted(@rules, tag, stamp, current) { counted.get_or_insert(stamp, []).push(tag) }
+    }
+  }
+
+  stamps = counted.keys().sorted_by(stamp => stamp.position)
+  List.filled_by(stamps.size, at => SavedRelease {
+    skipped: if at == 0 { 0 } else { stamps[at].position - stamps[at - 1].position - 1 },
+    time: stamps[at].time,
+    tags: Set.of(counted[stamps[at]].sorted()),
+  })
+}
+
+// Returns none if no history would have been saved that way.
+pub fn History.restore(take rules: List<Rule>, releases: [SavedRelease]) -> History? {
+  var history = History.new(rules)
+  for release in releases {
+    if release.time < history.last_time { return none }
+    if Size.of(history.position + release.skipped + 1) is none { return none }
+    history.skip(release.skipped)
+    history.record(release.tags.keys(), release.time)
+  }
+
+  history
+}
+
+// Records this many spacers at once, at the time of the last release.
+fn History.skip(edit self, count: Size) { @position += count }
 
 // If releasing the tag now would break the rule, returns the earlier release that has to leave the
 // window first.

@@ -2,12 +2,15 @@
 
 part proofs/mix
 
+import bytes { Bytes }
 import ./releases { has_no_repeats }
 import ./rules { Count }
 
 // Each tag's share of the items, as so many out of every `out_of`.
 pub type Mix { out_of: Count, shares: Map<Text, Int> }
   claim every _, share in @shares { 0 <= share <= @out_of }
+
+pub Mix is Bytes
 
 pub type MixError = share_out_of_range(Text) | repeated_tag(Text)
 
@@ -92,6 +95,31 @@ fn Balance.carried_surplus(self, tag: Str, share: Int, out_of: Count) -> i128 {
   // A surplus is made of shares and wholes, so the division is exact. Multiplying by the new whole
   // first could overflow.
   tally.surplus / tally.share.gcd(@out_of) * share.gcd(out_of)
+}
+
+// Each tag's surplus.
+pub fn Balance.save(self) -> Map<Text, i128> {
+  Map.of_pairs(@tallies.map((tag, tally) => (copy tag, tally.surplus)))
+}
+
+// Returns none if no balance would have been saved that way.
+pub fn Balance.restore(mix: Mix, max_catch_up: Count?, surpluses: Map<Text, i128>) -> Balance? {
+  if surpluses.size != mix.shares.size { return none }
+
+  var balance = Balance.new(mix, max_catch_up)
+  for tag, edit tally in balance.tallies {
+    tally.surplus = try surpluses.get(tag)
+    if not tally.is_possible(mix.out_of, max_catch_up) { return none }
+  }
+
+  balance
+}
+
+// A surplus is made of shares and wholes, and moves by at most a whole with each release.
+fn Tally.is_possible(self, out_of: Count, max_catch_up: Count?) -> Bool {
+  furthest = i128(Size.largest()) * out_of
+  if max_catch_up is some(most) and @surplus > i128(most) * out_of { return false }
+  -furthest <= @surplus <= furthest and @surplus % @share.gcd(out_of) == 0
 }
 
 // Ranks a release by how far it would leave the mix from its target, which is the sum of the

@@ -2,10 +2,12 @@
 
 pub module
 
-part laws, promises, proofs/spacing
+part laws, promises, saving, proofs/spacing
 
-import ./backlog { Backlog, times_passed }
-import ./history { History }
+import bytes { Anywhere, Bytes }
+import ./backlog { Backlog, SavedBacklog, times_passed }
+import ./envelope
+import ./history { History, SavedRelease }
 import ./mix { Balance }
 import ./releases {
   Release, Stamp, count_breaches, count_within, is_about, is_no_later, is_within, would_break,

@@ -363,14 +363,19 @@ fn withdraw_some(scale: Scale, edit rng: Rng, edit queue: Queue<Int>, edit model
 
 // Makes one of the calls that neither push nor release.
 fn interrupt(scale: Scale, edit rng: Rng, edit queue: Queue<Int>, edit model: Model) {
-  match rng.below(3) {
+  match rng.below(5) {
     0 => withdraw_some(scale, edit rng, edit queue, edit model)
     1 => {
       model.set_policy(scale.successor(edit rng, model))
       queue.set_policy(policy_of(model))
     }
-    // The model isn't told, since this should change no answer.
-    else => queue.set_policy(policy_of(model))
+    // The model isn't told of the rest, since they should change no answer.
+    2 => queue.set_policy(policy_of(model))
+    else => {
+      save = queue.save()
+      queue = Queue<Int>.restore(save)
+      expect queue.save() == save
+    }
   }
 
   expect_same_list(queue, model)

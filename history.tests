@@ -96,3 +96,10 @@ test "a release is remembered for as long as its longest window" {
 
   expect history.allows(["a"], Moment.epoch() + 1000m, :all_rules)
 }
+
+test "a save that no history could have made is refused" {
+  first = SavedRelease { skipped: 0, time: Moment.epoch(), tags: Set() }
+  expect History.restore([], [first, SavedRelease { ..first, skipped: 1 << 50 }]) is not none
+  expect History.restore([], [first, SavedRelease { ..first, skipped: Size.largest() }]) is none
+  expect History.restore([], [first, SavedRelease { ..first, time: first.time - 1us }]) is none
+}

@@ -30,3 +30,14 @@ test "a surplus carries over exactly, between the smallest wholes and the larges
     expect balance.tallies["b"].surplus == i128(third) * -2000
   }
 }
+
+fn can_restore(take surpluses: List<(Text, i128)>) -> Bool {
+  Balance.restore(Mix.new(4, [("a", 2)]), 1, Map.of_pairs(surpluses)) is not none
+}
+
+test "a save that no balance could have made is refused" {
+  expect can_restore([("a", each(-1000, 0, 4))])
+  expect not can_restore([("a", each(i128.min_value(), 1, 6))])
+  expect not can_restore([]) and not can_restore([("b", 0)])
+  expect not can_restore([("a", 0), ("b", 0)])
+}

@@ -629,6 +629,29 @@ test "bytes that aren't a save are refused, even with the right checksum" (other
   expect Queue<Text>.restore(envelope.wrap(other)) fails :incompatible
 }
 
+test "a save that's changed and given a new checksum is refused, or else makes a working queue" {
+  policy = Policy {
+    rules: [apart("a"), Rule.gap(1h, :tag("b"))],
+    mix: a_and_b(4, 2, 1),
+    max_catch_up: 2,
+  }
+
+  var queue = queue_of(policy, "b1 ab2 3 b4 a5 6 b7")
+  expect drain(edit queue) == "3 ab2 6 a5 until:60m"
+  contents = copy (envelope.unwrap(queue.save()) else panic("a save is intact"))
+  for at in 0..contents.size {
+    for byte in 0..=255 {
+      var changed = copy contents
+      changed[at] = u8(byte)
+      var forged = Queue<Text>.restore(envelope.wrap(changed)) catch :incompatible { continue }
+      _ = forged.next(start + 2h, :relax_or_spacer)
+      forged.set_policy(Policy {})
+      waiting = forged.waiting().map(each => copy each.item).join(" ")
+      expect drain(edit forged) == waiting
+    }
+  }
+}
+
 test "a save doesn't grow with the releases that have left every window" {
   var queue = Queue<Text>.new(Policy {
     rules: [Rule.gap(1h, :prefix("to:")), Rule.at_most(5, :tag("a"), in_any: 5)],

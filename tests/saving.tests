@@ -1,0 +1,83 @@
+// Saves queues of a caller's own types.
+import bytes { Bytes }
+import codec
+import spacing { Mix, Policy, Queue, Rule }
+
+const start = Moment.epoch()
+
+data Song is Bytes { title: Text, length: Duration, rating: F64? = none }
+
+test "a caller's own records are saved" {
+  songs = [Song { title: "Neon", length: 3m, rating: 4.5 }, Song { title: "", length: 0s }]
+  var queue = Queue<Song>.new(Policy {})
+  for song in songs { queue.push(song, [song.title]) }
+  queue = Queue<Song>.restore(queue.save())
+  for song in songs { expect queue.next(start) == :item(song) }
+}
+
+test "a save of another type of item is refused" {
+  var queue = Queue<Int>.new(Policy {})
+  queue.push(7, [])
+  expect Queue<Song>.restore(queue.save()) fails :incompatible
+}
+
+unique type Ticket { number: Int }
+
+Ticket is Bytes
+
+Ticket is StandIn {
+  fn stand_in(self) -> Int { @number }
+  fn from_stand_in(take number: Int) -> Ticket? { Ticket { number } }
+}
+
+test "an item that's saved needn't be one that can be copied" {
+  var queue = Queue<Ticket>.new(Policy {})
+  queue.push(Ticket { number: 7 }, [])
+  queue = Queue<Ticket>.restore(queue.save())
+  expect queue.next(start) is :item(ticket) and ticket.number == 7
+}
+
+data Assembly is Bytes { parts: List<Assembly> = [] }
+
+fn nested(depth: Int) -> Assembly {
+  var assembly = Assembly {}
+  for _ in 0..depth { assembly = Assembly { parts: [assembly] } }
+  assembly
+}
+
+test "an item may nest, and one that's too deep to be read back isn't saved" {
+  var queue = Queue<Assembly>.new(Policy {})
+  queue.push(nested(20), [])
+  queue = Queue<Assembly>.restore(queue.save())
+  expect queue.next(start) == :item(nested(20))
+  queue.push(nested(300), [])
+  expect queue.save() fails TooDeep {}
+}
+
+fn sample() -> Queue<Text> {
+  var queue = Queue<Text>.new(Policy {
+    rules: [Rule.gap(1h, :prefix("a")), Rule.at_most(1, :tag("b"), in_any: 3).soft()],
+    mix: Mix.new(6, [("a", 2), ("b", 3)]),
+    max_catch_up: 2,
+    max_passes: 4,
+    max_passes_by_tag: [("c", 0)],
+    max_slip: 5,
+  })
+
+  for at, tag in ["a", "a", "c", "b", "b", "a", "c", "b"] { queue.push("{tag}{at + 1}", [tag]) }
+  for minute in 0..4 { _ = queue.next(start + minute * 1m) }
+  queue
+}
+
+// What `sample().save()` gave when saving was added. Users have such saves, so don't regenerate it.
+const first_save: List<Text> = [
+  "960000000000000084bf34646dac6ea9c88628252f272b37a155ee8ca49f02a204af16c14d0973eeebc1d8c6",
+  "1b00a493d6c18fad41610001c1646d03c164bc41620101046162416300824285e9b9066441610241620305a2",
+  "03b61fd8c699cb6141621b000e2707006141611b0095ba0a00644161214162258283e5abed62614161614162",
+  "a40260b032d2030001010100000142613242623542613642623825dc608c",
+]
+
+test "a save from the first version still opens" {
+  save = codec.from_hex(first_save.join("")) else panic("the sample is in hex")
+  expect Queue<Text>.restore(save).save() == sample().save()
+}

@@ -55,46 +55,103 @@ pub type Balance {
   pub readonly max_catch_up: Count?,
   tallies: Map<Text, Tally>,
   pub readonly mix: ProofOnly<Mix>,
-  // The tags of each item that has been released.
+  // The tallies as they were when the balance was made, given its mix or restored.
+  opening: ProofOnly<Map<Text, Tally>>,
+  // The tags of each item that has been released since.
   pub readonly items: ProofOnly<List<List<Text>>>,
 }
   claim @out_of == @mix.out_of
   claim every tag: Text {
     if @tallies.get(tag) is some(tally) {
       @mix.shares.get(tag) == tally.share
-        and tally.surplus == surplus(@items, tag, tally.share, @out_of, @max_catch_up)
+        and tally.surplus
+          == surplus(@opening_surplus(tag), @items, tag, tally.share, @out_of, @max_catch_up)
     } else {
       not @mix.shares.has(tag)
     }
+  }
+  claim every _, tally in @tallies { is_in_steps(tally.surplus, tally.share, @out_of) }
+  claim every _, tally in @tallies {
+    if @max_catch_up is some(most) { tally.surplus <= most * @out_of }
   }
 
 pub fn Balance.new(mix: Mix, max_catch_up: Count?) -> Balance {
   claim identical(result.mix, mix) and result.max_catch_up == max_catch_up
   claim result.items.size == 0
+  claim every tag: Text { result.shortfall(tag) == 0 }
 
-  tallies = Map.of_pairs(mix.shares.map((tag, share) => (copy tag, Tally { share, surplus: 0 })))
-  Balance { out_of: mix.out_of, max_catch_up, tallies, mix: proof_only(mix), items: proof_only([]) }
+  Balance.starting_from(mix, max_catch_up, Map())
 }
 
-// A tag whose share is the same fraction as before keeps its surplus, less any excess beyond the
-// new `max_catch_up`. Any other starts level.
-pub fn Balance.set_mix(edit self, mix: Mix, max_catch_up: Count?) {
-  var next = Balance.new(mix, max_catch_up)
-  for tag, edit tally in next.tallies {
-    tally.surplus = @carried_surplus(tag, tally.share, mix.out_of)
-    if max_catch_up is some(most) { tally.surplus = min(tally.surplus, i128(most) * mix.out_of) }
+// A tag that isn't in `surpluses` starts level.
+fn Balance.starting_from(mix: Mix, max_catch_up: Count?, surpluses: Map<Text, i128>) -> Balance {
+  proved require every tag, share in mix.shares {
+    if surpluses.get(tag) is some(opening) {
+      is_in_steps(opening, share, mix.out_of)
+        and if max_catch_up is some(most) { opening <= most * mix.out_of }
+    }
   }
 
-  self = next
+  claim identical(result.mix, mix) and result.max_catch_up == max_catch_up
+  claim result.items.size == 0
+  claim every tag, _ in mix.shares { -result.shortfall(tag) == (surpluses.get(tag) else 0) }
+
+  tallies = Map.of_pairs(
+    mix.shares.map((tag, share) => (copy tag, Tally { share, surplus: surpluses.get(tag) else 0 }))
+  )
+  Balance {
+    out_of: mix.out_of,
+    max_catch_up,
+    mix: proof_only(mix),
+    opening: proof_only(tallies),
+    items: proof_only([]),
+    tallies,
+  }
 }
 
-fn Balance.carried_surplus(self, tag: Str, share: Int, out_of: Count) -> i128 {
+pub fn Balance.set_mix(edit self, mix: Mix, max_catch_up: Count?) {
+  claim identical(@mix, mix) and @max_catch_up == max_catch_up
+  claim @carries_on_from(old self)
+
+  carried = Map.of_pairs(
+    mix.shares.map(
+      (tag, share) => (copy tag, @carried_surplus(tag, share, mix.out_of, max_catch_up))
+    )
+  )
+  self = Balance.starting_from(mix, max_catch_up, carried)
+}
+
+fn Balance.carried_surplus(
+  self,
+  tag: Str,
+  share: Int,
+  out_of: Count,
+  max_catch_up: Count?,
+) -> i128 {
+  require 0 <= share <= out_of
+  claim @carries_as(tag, result, share, out_of, max_catch_up)
+  claim is_in_steps(result, share, out_of)
+  claim if max_catch_up is some(most) { result <= most * out_of }
+
   tally = @tallies.get(tag) else return 0
   if i128(tally.share) * out_of != i128(share) * @out_of { return 0 }
 
-  // A surplus is made of shares and wholes, so the division is exact. Multiplying by the new whole
-  // first could overflow.
-  tally.surplus / tally.share.gcd(@out_of) * share.gcd(out_of)
+  // Multiplying by the new whole before dividing by the old one could overflow.
+  kept = tally.surplus / step(tally.share, @out_of) * step(share, out_of)
+  proof rescaling_is_exact(tally.surplus, tally.share, @out_of, share, out_of)
+  most = max_catch_up else return kept
+  proof wholes_are_in_steps(most, share, out_of)
+  min(kept, i128(most) * out_of)
+}
+
+// A surplus is made of shares and wholes, so it's always a multiple of this.
+fn step(share: Int, out_of: Count) -> Int {
+  require share >= 0
+  claim result == common_divisor(share, out_of)
+
+  divisor = share.gcd(out_of)
+  proof greatest_is_unique(share, out_of, divisor)
+  divisor
 }
 
 // Each tag's surplus.
@@ -104,22 +161,24 @@ pub fn Balance.save(self) -> Map<Text, i128> {
 
 // Returns none if no balance would have been saved that way.
 pub fn Balance.restore(mix: Mix, max_catch_up: Count?, surpluses: Map<Text, i128>) -> Balance? {
-  if surpluses.size != mix.shares.size { return none }
-
-  var balance = Balance.new(mix, max_catch_up)
-  for tag, edit tally in balance.tallies {
-    tally.surplus = try surpluses.get(tag)
-    if not tally.is_possible(mix.out_of, max_catch_up) { return none }
+  claim if result is some(balance) {
+    identical(balance.mix, mix) and balance.max_catch_up == max_catch_up
   }
 
-  balance
+  is_valid = surpluses.size == mix.shares.size and mix.shares.all((tag, share) => {
+    surpluses.get(tag) is some(saved) and is_possible(saved, share, mix.out_of, max_catch_up)
+  })
+
+  if is_valid { Balance.starting_from(mix, max_catch_up, surpluses) } else { none }
 }
 
-// A surplus is made of shares and wholes, and moves by at most a whole with each release.
-fn Tally.is_possible(self, out_of: Count, max_catch_up: Count?) -> Bool {
+// Whether releases could have led to this surplus. Each moves it by at most a whole.
+fn is_possible(saved: i128, share: Int, out_of: Count, max_catch_up: Count?) -> Bool {
+  claim if result { is_in_steps(saved, share, out_of) }
+
   furthest = i128(Size.largest()) * out_of
-  if max_catch_up is some(most) and @surplus > i128(most) * out_of { return false }
-  -furthest <= @surplus <= furthest and @surplus % @share.gcd(out_of) == 0
+  if max_catch_up is some(most) and saved > i128(most) * out_of { return false }
+  -furthest <= saved <= furthest and saved % step(share, out_of) == 0
 }
 
 // Ranks a release by how far it would leave the mix from its target, which is the sum of the
@@ -162,6 +221,7 @@ pub fn Balance.record(edit self, tags: [Text]) {
   @items = proof_only(@items + [tags])
   bound = @max_catch_up.map(items => i128(items) * @out_of)
   for tag, edit tally in @tallies {
+    proof a_release_keeps_steps(tally.surplus, tally.share, @out_of, @max_catch_up else 0)
     if tags.has(tag) {
       // Cutting other tags' shortfalls too would make all that are far behind look alike, and the
       // one with the largest share would take every place.
@@ -182,9 +242,12 @@ pub proof fn shortage_is_preferred(balance: Balance, short: Text, plentiful: Tex
   spec mix = balance.mix
   spec total = balance.items.size + 1
   claim if mix.shares.get(short) is some(share)
-      and balance.items.count(tags => tags.has(short)) * mix.out_of < total * share
+      and balance.opening_surplus(short) + balance.items.count(tags => tags.has(short)) * mix.out_of
+        < total * share
       and mix.shares.get(plentiful) is some(other_share)
-      and balance.items.count(tags => tags.has(plentiful)) * mix.out_of >= total * other_share {
+      and balance.opening_surplus(plentiful)
+          + balance.items.count(tags => tags.has(plentiful)) * mix.out_of
+        >= total * other_share {
     balance.distance_after([short]) < balance.distance_after([plentiful])
   }
 
@@ -205,9 +268,10 @@ spec fn is_valid_mix(out_of: Int, shares: [(Text, Int)]) -> Bool {
   }
 }
 
-// How far these items have put a tag ahead of its share, times `out_of`. A shortfall beyond
+// How far a tag is ahead of its share after these items, times `out_of`. A shortfall beyond
 // `max_catch_up` is written off just before an item with the tag, and an excess after any item.
 spec fn surplus(
+  opening: Int,
   items: [List<Text>],
   tag: Text,
   share: Int,
@@ -215,13 +279,13 @@ spec fn surplus(
   max_catch_up: Count?,
 ) -> Int {
   claim if max_catch_up is some(most) {
-    out_of < 0 or result <= most * out_of
+    (items.size == 0 and opening > most * out_of) or result <= most * out_of
   } else {
-    result == items.count(tags => tags.has(tag)) * out_of - items.size * share
+    result == opening + items.count(tags => tags.has(tag)) * out_of - items.size * share
   }
 
-  last = items.last() else return 0
-  before = surplus(items[..items.size - 1], tag, share, out_of, max_catch_up)
+  last = items.last() else return opening
+  before = surplus(opening, items[..items.size - 1], tag, share, out_of, max_catch_up)
   gain = (if last.has(tag) { out_of } else { 0 }) - share
   most = max_catch_up else return before + gain
   kept = if last.has(tag) { max(before, -most * out_of) } else { before }
@@ -233,6 +297,34 @@ spec fn Balance.shortfall(self, tag: Text) -> Int {
   if @tallies.get(tag) is some(tally) { -tally.surplus } else { 0 }
 }
 
+spec fn Balance.opening_surplus(self, tag: Text) -> Int {
+  if @opening.get(tag) is some(tally) { tally.surplus } else { 0 }
+}
+
+pub spec fn Balance.carries_on_from(self, before: Balance) -> Bool {
+  @items.size == 0 and every tag, share in @mix.shares {
+    before.carries_as(tag, -@shortfall(tag), share, @out_of, @max_catch_up)
+  }
+}
+
+// A tag whose share is the same fraction as before is exactly as many items ahead or behind, unless
+// that's an excess beyond `max_catch_up`, which is cut to it. Any other tag is level.
+spec fn Balance.carries_as(
+  self,
+  tag: Text,
+  carried: Int,
+  share: Int,
+  out_of: Int,
+  max_catch_up: Count?,
+) -> Bool {
+  old_share = @mix.shares.get(tag) else return carried == 0
+  if old_share * out_of != share * @out_of { return carried == 0 }
+
+  excess = -@shortfall(tag)
+  if max_catch_up is some(most) and excess > most * @out_of { return carried == most * out_of }
+  carried * @out_of == excess * out_of
+}
+
 // How far the mix would be from its target after one more item with these tags. That's the sum of
 // the squares of the surpluses, before any of them is written off.
 pub spec fn Balance.distance_after(self, tags: [Text]) -> Int {
@@ -241,7 +333,7 @@ pub spec fn Balance.distance_after(self, tags: [Text]) -> Int {
 }
 
 spec fn Balance.surplus_after(self, tags: [Text], tag: Text, share: Int) -> Int {
-  before = surplus(@items, tag, share, @mix.out_of, @max_catch_up)
+  before = surplus(@opening_surplus(tag), @items, tag, share, @mix.out_of, @max_catch_up)
   before + (if tags.has(tag) { @mix.out_of } else { 0 }) - share
 }
 

@@ -3,8 +3,8 @@
 part proofs/history
 
 import ./releases {
-  Release, Stamp, count_breaches, count_within, has_no_repeats, is_about, is_no_later, is_within,
-  would_break,
+  Release, Stamp, count_breaches, count_within, has_no_repeats, is_about, is_carried_over,
+  is_no_later, is_within, would_break, would_count,
 }
 import ./rules { Breach, Rule, Window }
 
@@ -20,6 +20,8 @@ fn share_window(window: Window, earlier: Stamp, later: Stamp) -> Bool {
 
 // Whether any rule would count an earlier release of the tag against a later one.
 fn is_counted(rules: [Rule], tag: Str, earlier: Stamp, later: Stamp) -> Bool {
+  claim result == would_count(rules, tag, earlier, later)
+
   rules.any(rule => rule.scope.covers(tag) and share_window(rule.window, earlier, later))
 }
 
@@ -40,6 +42,7 @@ pub type History {
   last_time: Moment,
   // How many more releases and stamps, taken together, to record before forgetting old ones again.
   until_sweep: Int,
+  // Each release, less the tags that were forgotten at a restore or a change of rules.
   pub readonly log: ProofOnly<List<Release>>,
 }
   claim @position == @log.size
@@ -120,8 +123,18 @@ pub fn History.record(edit self, tags: [Text], now: Moment) {
 // The new rules only see the releases that the old ones still count, however long ago the last
 // sweep was.
 pub fn History.set_rules(edit self, take rules: List<Rule>) {
+  claim @rules == old rules
+  claim is_carried_over(@log, old @log, old @rules)
+
   @sweep()
+  spec current = Stamp { position: @position, time: @last_time }
+  @log = proof_only(only_counted(@log, @rules, current))
   @rules = rules
+  prove every tag: Text {
+    stands_for(stamps_of(@stamps, tag), @log, @rules, tag, current)
+  } by {
+    changing_rules_is_safe(stamps_of(old @stamps, tag), old @log, old @rules, tag, current, @rules)
+  }
 }
 
 // Forgets the releases that have left every window. The next sweep comes once as much has been
@@ -129,6 +142,12 @@ pub fn History.set_rules(edit self, take rules: List<Rule>) {
 // time for each, on average.
 fn History.sweep(edit self) {
   claim @rules == old @rules and @log == old @log
+  claim every tag: Text {
+    stamps_of(@stamps, tag) == still_counted(stamps_of(old @stamps, tag), @rules, tag, Stamp {
+      position: @position,
+      time: @last_time,
+    })
+  }
 
   current = Stamp { position: @position, time: @last_time }
   var kept = 0
@@ -188,6 +207,8 @@ pub fn History.save(self) -> List<SavedRelease> {
 
 // Returns none if no history would have been saved that way.
 pub fn History.restore(take rules: List<Rule>, releases: [SavedRelease]) -> History? {
+  claim if result is some(restored) { restored.rules == old rules }
+
   var history = History.new(rules)
   for release in releases {
     if release.time < history.last_time { return none }
@@ -200,7 +221,17 @@ pub fn History.restore(take rules: List<Rule>, releases: [SavedRelease]) -> Hist
 }
 
 // Records this many spacers at once, at the time of the last release.
-fn History.skip(edit self, count: Size) { @position += count }
+fn History.skip(edit self, count: Size) {
+  claim @rules == old @rules
+
+  spec since = Stamp { position: @position, time: @last_time }
+  @position += count
+  @log = proof_only(padded(@log, @position, @last_time))
+  spec next = Stamp { position: @position, time: @last_time }
+  prove every tag: Text { stands_for(stamps_of(@stamps, tag), @log, @rules, tag, next) } by {
+    waiting_is_safe(stamps_of(@stamps, tag), old @log, @rules, tag, since, next)
+  }
+}
 
 // If releasing the tag now would break the rule, returns the earlier release that has to leave the
 // window first.
@@ -222,6 +253,15 @@ fn History.blocker(self, rule: Rule, tag: Str, now: Moment) -> Stamp? {
         and held.size >= rule.limit
         and is_within(rule.window, held[held.size - rule.limit], @stamp(time)))
   } by {
+    counts_agree(
+      held,
+      @log,
+      @rules,
+      tag,
+      Stamp { position: @position, time: @last_time },
+      rule,
+      @stamp(time),
+    )
     one_stamp_decides(
       held,
       Stamp { position: @position, time: @last_time },

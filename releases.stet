@@ -38,6 +38,26 @@ pub spec fn count_breaches(log: [Release], rules: [Rule], tags: [Text], stamp: S
   rules.sum(rule => tags.count(tag => would_break(log, rule, tag, stamp)))
 }
 
+// Whether some rule, hard or soft, would count a release of the tag against one at `next`.
+pub spec fn would_count(rules: [Rule], tag: Text, stamp: Stamp, next: Stamp) -> Bool {
+  rules.any(rule => is_about(rule.scope, tag) and is_within(rule.window, stamp, next))
+}
+
+// Each release keeps its place and time. It keeps a tag exactly if one of the old rules would count
+// that against a next release, at the time of the last one.
+pub spec fn is_carried_over(log: [Release], before: [Release], old_rules: [Rule]) -> Bool {
+  log.size == before.size and every next: Stamp {
+    every at, past in before {
+      log[at].stamp == past.stamp and every tag: Text {
+        if next.position == before.size and next.time == before[before.size - 1].stamp.time {
+          log[at].tags.has(tag)
+            == (past.tags.has(tag) and would_count(old_rules, tag, past.stamp, next))
+        }
+      }
+    }
+  }
+}
+
 pub spec fn is_no_later(a: Stamp, b: Stamp) -> Bool {
   a.position <= b.position and a.time <= b.time
 }

@@ -26,7 +26,19 @@ pub fn Lane.turn(self) -> Size {
 }
 
 // Adds an entry at the back that has already been passed over this many times.
-fn Lane.push(edit self, take item: Item, turn: Size, passes: Size) {
+fn Lane.push(
+  edit self,
+  take item: Item,
+  turn: Size,
+  passes: Size,
+  released: ProofOnly<List<Size>>,
+  arrivals: ProofOnly<Size>,
+) {
+  proved require @is_sound(released, arrivals) and passes == times_passed(turn, released)
+  proved require turn < arrivals and every ticket in @tickets() { ticket.0 < turn }
+  claim @is_sound(released, arrivals)
+  claim identical(@tickets(), (old self).tickets() + [(turn, old item)])
+
   if edit @entries.last() is some(last) { last.extra_passes -= passes } else { @passes = passes }
   @entries.push_back(Entry { item, turn, extra_passes: passes })
 }
@@ -68,11 +80,33 @@ fn Lane.withdraw(
   released: ProofOnly<List<Size>>,
   arrivals: ProofOnly<Size>,
 ) -> List<(Size, Item)> {
+  proved require @is_sound(released, arrivals)
+
+  spec tickets = (old self).tickets()
+  claim @is_sound(released, arrivals)
+  claim identical(@tickets(), tickets.filter(ticket => not is_unwanted(ticket.1)))
+  claim identical(result, tickets.filter(ticket => is_unwanted(ticket.1)))
+  claim @entries.size + result.size == tickets.size
+
   var kept = Lane<Item> { entries: Deque() }, withdrawn = List<(Size, Item)>()
+  spec var done = 0
   while not @entries.is_empty() {
+    invariant @is_sound(released, arrivals) and kept.is_sound(released, arrivals)
+    invariant done == kept.entries.size + withdrawn.size and done <= tickets.size
+    invariant identical(@tickets(), tickets[done..])
+    invariant identical(kept.tickets(), tickets[..done].filter(ticket => not is_unwanted(ticket.1)))
+    invariant identical(withdrawn, tickets[..done].filter(ticket => is_unwanted(ticket.1)))
+
     passes = @passes
     Entry { item, turn, .. } = @pop(released, arrivals)
-    if is_unwanted(item) { withdrawn.push((turn, item)) } else { kept.push(item, turn, passes) }
+    prove identical(tickets[done], (turn, item))
+    prove every ticket in tickets[..done] { ticket.0 < turn }
+    spec done += 1
+    if is_unwanted(item) {
+      withdrawn.push((turn, item))
+    } else {
+      kept.push(item, turn, passes, released, arrivals)
+    }
   }
 
   self = kept
@@ -84,9 +118,25 @@ fn Lane.withdraw(
 pub data Waiting<Item: Owned> { item: read Item, tags: [Text], passes: Size }
 
 // Each entry with its turn, from the front.
-fn Lane.list(self, tags: [Text]) -> List<(Size, Waiting<Item>)> {
+fn Lane.list(
+  self,
+  tags: [Text],
+  released: ProofOnly<List<Size>>,
+  arrivals: ProofOnly<Size>,
+) -> List<(Size, Waiting<Item>)> {
+  proved require @is_sound(released, arrivals)
+  claim result.size == @entries.size
+  claim every at, listed in result {
+    listed.0 == @tickets()[at].0 and listed.1.describes(tags, @tickets()[at], released)
+  }
+
   var list = List<(Size, Waiting<Item>)>(), passes = @passes
-  for entry in @entries {
+  for at, entry in @entries {
+    invariant list.size == at and passes == @passes_at(at, released)
+    invariant every i, listed in list {
+      listed.0 == @tickets()[i].0 and listed.1.describes(tags, @tickets()[i], released)
+    }
+
     list.push((entry.turn, Waiting { item: entry.item, tags, passes }))
     passes -= entry.extra_passes
   }
@@ -99,7 +149,8 @@ pub type Backlog<Item: Owned> {
   pub readonly lanes: Map<List<Text>, Lane<Item>>,
   pub readonly size: Size,
   pub readonly arrivals: Size,
-  // The turns of the items that have left, in the order that they did.
+  // The turns of the items that have been released, in that order. A restored backlog starts with
+  // stand-ins for those that passed its items.
   pub readonly released: ProofOnly<List<Size>>,
 }
   claim @size == @lanes.map((_, lane) => lane.entries.size).sum()
@@ -133,8 +184,31 @@ pub fn Backlog.push(edit self, take item: Item, tags: [Text]) {
 
 // Every item with its turn, in order of arrival.
 pub fn Backlog.list(self) -> List<(Size, Waiting<Item>)> {
+  claim result.size == @size
+  claim every j in 0..result.size {
+    every i in 0..j { result[i].0 <= result[j].0 }
+  }
+
+  claim every listed in result { @is_waiting(listed.0, listed.1) }
+  claim every _, lane in @lanes {
+    every ticket in lane.tickets() {
+      any listed in result { listed.0 == ticket.0 }
+    }
+  }
+
   var list = List<(Size, Waiting<Item>)>()
-  for tags, lane in @lanes { list.append(lane.list(tags)) }
+  for at in 0..@lanes.size {
+    invariant list.size == @lanes.entry_list()[..at].sum(each => each.value.entries.size)
+    invariant every listed in list { @is_waiting(listed.0, listed.1) }
+    invariant every i in 0..at {
+      every ticket in @lanes.value_at(i).tickets() {
+        any listed in list { listed.0 == ticket.0 }
+      }
+    }
+
+    list.append(@lanes.value_at(at).list(@lanes.key_at(at), @released, proof_only(@arrivals)))
+  }
+
   list.sort_by_int(((turn, _)) => turn)
   list
 }
@@ -213,14 +287,49 @@ pub fn Backlog.pop(edit self, key: [Text]) -> Item {
 
 // Removes the items that meet the test, and returns each with its turn, in order of arrival.
 pub fn Backlog.withdraw(edit self, is_unwanted: fn(Item, [Text]) -> Bool) -> List<(Size, Item)> {
+  claim @has_withdrawn(old self, is_unwanted)
+  claim has_no_new_turns(@lanes, old @lanes)
+  claim result.size == old @size - @size
+  claim (old self).lists_unwanted(result, is_unwanted)
+
   var withdrawn = List<(Size, Item)>()
   for tags, edit lane in @lanes {
+    invariant every key: List<Text> {
+      @lanes.has(key) == (old @lanes).has(key)
+        and if @lanes.get(key) is some(after) {
+          after.is_sound(@released, @arrivals)
+            and if _rest.has(key) {
+              identical(after, (old @lanes)[key])
+            } else {
+              identical(
+                after.tickets(),
+                (old @lanes)[key].tickets().filter(ticket => not is_unwanted(ticket.1, key)),
+              )
+            }
+        }
+    }
+
+    invariant every key, before in old @lanes {
+      every ticket in before.tickets() {
+        if not _rest.has(key) and is_unwanted(ticket.1, key) {
+          any gone in withdrawn { identical(gone, ticket) }
+        }
+      }
+    }
+
+    invariant @lanes.map((_, each) => each.entries.size).sum() + withdrawn.size == @size
+
     withdrawn.append(
       lane.withdraw(item => is_unwanted(item, tags), @released, proof_only(@arrivals))
     )
   }
 
+  spec thinned = @lanes
   @lanes.retain((_, lane) => not lane.entries.is_empty())
+  prove every key, lane in @lanes { thinned.has(key) and identical(lane, thinned[key]) }
+  prove every key, _ in @lanes { thinned[key].is_sound(@released, @arrivals) }
+  prove has_no_new_turns(@lanes, old @lanes)
+  proof fewer_share_no_turns(@lanes, old @lanes)
   @size -= withdrawn.size
   withdrawn.sort_by_int(((turn, _)) => turn)
   withdrawn
@@ -249,19 +358,32 @@ pub fn Backlog.restore(saved: SavedBacklog, take items: List<Item>) -> Backlog<I
   if not saved.entries.map(entry => -entry.passes).is_sorted() { return none }
   most_passes = saved.entries.first()?.passes else 0
   arrivals = try Size.of(items.size + most_passes)
+  proof passes_are_restored(saved.entries, 0)
   keys = saved.tag_sets.map(tags => lane_key(tags))
 
   var lanes = Map<List<Text>, Lane<Item>>()
+  released: ProofOnly<List<Size>> = proof_only(passing_turns(saved.entries, 0))
   for at, item in take items {
+    invariant lanes.map((_, each) => each.entries.size).sum() == at
+    invariant every key, each in lanes {
+      is_lane_key(key) and each.entries.size > 0 and each.is_sound(released, arrivals)
+    }
+
+    invariant every _, each in lanes {
+      every ticket in each.tickets() { at > 0 and ticket.0 <= restored_turn(saved.entries, at - 1) }
+    }
+
+    invariant share_no_turns(lanes)
+
     entry = saved.entries[at]
     edit lane = lanes.get_or_insert(try keys.get(entry.tag_set), Lane { entries: Deque() })
 
     // Turns start again at the oldest item. Each release that passed that one and not this one had
     // arrived between them.
-    lane.push(item, at + most_passes - entry.passes, entry.passes)
+    lane.push(item, at + most_passes - entry.passes, entry.passes, released, proof_only(arrivals))
   }
 
-  Backlog { lanes, size: saved.entries.size, arrivals, released: proof_only([]) }
+  Backlog { lanes, size: saved.entries.size, arrivals, released }
 }
 
 fn lane_key(tags: [Text]) -> List<Text> {
@@ -305,6 +427,59 @@ pub spec fn Backlog.has_popped(self, before: Backlog<Item>, key: [Text], item: I
     })
     and @released == before.released + [tickets[0].0]
     and @arrivals == before.arrivals
+}
+
+// Each lane has lost just the items that meet the test. Nothing has been released, so no item's
+// passes have changed.
+pub spec fn Backlog.has_withdrawn(
+  self,
+  before: Backlog<Item>,
+  is_unwanted: fn(Item, [Text]) -> Bool,
+) -> Bool {
+  @arrivals == before.arrivals and @released == before.released and every key: List<Text> {
+    identical(@tickets(key), before.tickets(key).filter(ticket => not is_unwanted(ticket.1, key)))
+  }
+}
+
+// The list is in order of arrival, and has every item that meets the test.
+pub spec fn Backlog.lists_unwanted(
+  self,
+  list: [(Size, Item)],
+  is_unwanted: fn(Item, [Text]) -> Bool,
+) -> Bool {
+  (every j in 0..list.size {
+    every i in 0..j { list[i].0 <= list[j].0 }
+  })
+    and every tags, lane in @lanes {
+      every ticket in lane.tickets() {
+        if is_unwanted(ticket.1, tags) {
+          any listed in list { identical(listed, ticket) }
+        }
+      }
+    }
+}
+
+pub spec fn has_no_new_turns<Item: Owned>(
+  lanes: Map<List<Text>, Lane<Item>>,
+  before: Map<List<Text>, Lane<Item>>,
+) -> Bool {
+  opaque
+  every key, lane in lanes {
+    before.has(key) and every ticket in lane.tickets() {
+      any earlier in before[key].tickets() { earlier.0 == ticket.0 }
+    }
+  }
+}
+
+// An item with this turn is waiting, and has the tags and the passes that are listed for it.
+pub spec fn Backlog.is_waiting(self, turn: Int, listed: Waiting<Item>) -> Bool {
+  any ticket in @tickets(listed.tags) {
+    ticket.0 == turn and listed.describes(listed.tags, ticket, @released)
+  }
+}
+
+spec fn Waiting.describes(self, tags: [Text], ticket: (Size, Item), released: [Size]) -> Bool {
+  identical<Item>(@item, ticket.1) and @tags == tags and @passes == times_passed(ticket.0, released)
 }
 
 // How many items that arrived after this turn have been released.

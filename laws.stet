@@ -1,5 +1,7 @@
 // What a caller gets by asking for each kind of hard rule, in any state that a queue can reach.
 // These start from the calls that build the rules, and count the releases without using a Window.
+// They count all that has carried over, and only let off a stretch in which every item with the tag
+// came before the outset.
 
 part of spacing
 
@@ -16,10 +18,17 @@ pub proof fn at_most_is_kept(
   spec log = queue.history.log
   claim every end in 0..=log.size {
     log[max(end - in_any, 0)..end].count(release => release.tags.has(tag)) <= limit
+      or every at in max(end - in_any, 0)..end {
+        at < queue.outset.position or not log[at].tags.has(tag)
+      }
   }
 
   prove every end in 1..=log.size {
-    log[max(end - in_any, 0)..end].count(release => release.tags.has(tag)) <= limit
+    if any at in max(end - in_any, 0)..end {
+      at >= queue.outset.position and log[at].tags.has(tag)
+    } {
+      log[max(end - in_any, 0)..end].count(release => release.tags.has(tag)) <= limit
+    }
   } by {
     start = max(end - in_any, 0)
     last = log[end - 1].stamp
@@ -44,9 +53,17 @@ pub proof fn rate_is_kept(
     release => release.tags.has(tag)
       and 0 <= release.stamp.time.micros() - start.micros() < per.micros()
   ) <= limit
+    or every at, release in log {
+      if release.tags.has(tag)
+          and 0 <= release.stamp.time.micros() - start.micros() < per.micros() {
+        at < queue.outset.position
+      }
+    }
 
   end = Stamp { position: log.size, time: start + (per - 1us) }
-  prove count_up_to(log, tag, :time(per), end) <= limit
+  prove if has_any_since(log, tag, :time(per), end, queue.outset) {
+    count_up_to(log, tag, :time(per), end) <= limit
+  }
 }
 
 // Any two items with the tag are released at least `period` apart.
@@ -56,7 +73,7 @@ pub proof fn gap_is_kept(queue: Queue<Int>, period: Period, scope: Scope, tag: T
   spec log = queue.history.log
   claim every j in 0..log.size {
     every i in 0..j {
-      if log[i].tags.has(tag) and log[j].tags.has(tag) {
+      if j >= queue.outset.position and log[i].tags.has(tag) and log[j].tags.has(tag) {
         log[j].stamp.time.micros() - log[i].stamp.time.micros() >= period.micros()
       }
     }

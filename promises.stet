@@ -2,17 +2,44 @@
 
 part of spacing
 
-// No window, wherever it ends, has more of a tag than a hard rule allows.
-spec fn keeps_hard_rules(log: [Release], rules: [Rule]) -> Bool {
+// What had been released when the queue was last given a policy or restored. That may already be
+// beyond a limit of the policy in force, so the promise is that no later release adds to it. In a
+// new queue it's nothing.
+spec data Outset { position: Int, released: List<Size> }
+
+spec fn Queue.is_at_outset(self) -> Bool {
+  @outset.position == @history.log.size and @outset.released == @backlog.released
+}
+
+// No window, wherever it ends, has more of a tag than a hard rule allows, unless they all came
+// before the outset.
+spec fn keeps_hard_rules(log: [Release], rules: [Rule], outset: Outset) -> Bool {
   opaque
   every rule in rules {
     every tag: Text {
       every end: Stamp {
-        if not rule.is_soft and is_about(rule.scope, tag) {
+        if not rule.is_soft
+            and is_about(rule.scope, tag)
+            and has_any_since(log, tag, rule.window, end, outset) {
           count_up_to(log, tag, rule.window, end) <= rule.limit
         }
       }
     }
+  }
+}
+
+spec fn has_any_since(
+  log: [Release],
+  tag: Text,
+  window: Window,
+  end: Stamp,
+  outset: Outset,
+) -> Bool {
+  any at, past in log {
+    at >= outset.position
+      and past.tags.has(tag)
+      and is_no_later(past.stamp, end)
+      and is_within(window, past.stamp, end)
   }
 }
 
@@ -84,14 +111,23 @@ spec fn Queue.is_held_back(self, turn: Int) -> Bool {
   }
 }
 
-// No item has been passed over more than `most` times, whether it's waiting or has gone.
-spec fn keeps_slip_limit<Item: Owned>(backlog: Backlog<Item>, most: Int) -> Bool {
+// Since the outset, no item has been passed over beyond `most` times in all, whether it's waiting
+// or has been released.
+spec fn keeps_slip_limit<Item: Owned>(backlog: Backlog<Item>, most: Int, outset: Outset) -> Bool {
   opaque
   released = backlog.released
-  (every at, turn in released { times_passed(turn, released[..at]) <= most })
+  (every at, turn in released {
+    at < outset.released.size or times_passed(turn, released[..at]) <= outset.slip_limit(turn, most)
+  })
     and every _, lane in backlog.lanes {
-      every ticket in lane.tickets() { times_passed(ticket.0, released) <= most }
+      every ticket in lane.tickets() {
+        times_passed(ticket.0, released) <= outset.slip_limit(ticket.0, most)
+      }
     }
+}
+
+spec fn Outset.slip_limit(self, turn: Int, most: Int) -> Int {
+  max(most, times_passed(turn, @released))
 }
 
 // Whether no hard rule is about any of these tags.
@@ -101,16 +137,32 @@ spec fn Policy.is_unrestricted(self, tags: [Text]) -> Bool {
   }
 }
 
-// An item that no hard rule is about is never passed over more than its maximum number of times.
-spec fn keeps_maximums<Item: Owned>(backlog: Backlog<Item>, policy: Policy) -> Bool {
+// An item that no hard rule is about is never passed over once it has reached its maximum.
+spec fn keeps_maximums<Item: Owned>(
+  backlog: Backlog<Item>,
+  policy: Policy,
+  outset: Outset,
+) -> Bool {
   opaque
   every tags, lane in backlog.lanes {
     every ticket in lane.tickets() {
       if policy.is_unrestricted(tags) {
-        not policy.has_reached_maximum(tags, times_passed(ticket.0, backlog.released) - 1)
+        policy.allowed_last_pass(tags, ticket.0, backlog.released, outset)
       }
     }
   }
+}
+
+// If the item has been passed over since the outset, it was below its maximum the last time.
+spec fn Policy.allowed_last_pass(
+  self,
+  tags: [Text],
+  turn: Int,
+  released: [Size],
+  outset: Outset,
+) -> Bool {
+  passes = times_passed(turn, released)
+  passes == times_passed(turn, outset.released) or not @has_reached_maximum(tags, passes - 1)
 }
 
 // The tags of the last release, and the turn of the last item that was released.

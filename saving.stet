@@ -30,6 +30,8 @@ data Saved is Bytes {
 // The queue and its policy as bytes, for `Queue.restore`. It only fails if an item's type contains
 // itself, and the item nests too deeply to be read back.
 pub fn Queue.save<Item: Owned + Bytes<Anywhere>>(self) -> List<u8> fails TooDeep {
+  claim if succeeds { envelope.unwrap(result) is not none }
+
   waiting = @waiting()
   var contents = bytes.encode(Saved {
     policy: @policy,
@@ -44,6 +46,9 @@ pub fn Queue.save<Item: Owned + Bytes<Anywhere>>(self) -> List<u8> fails TooDeep
 
 // A queue that answers every series of calls as the one that was saved would have.
 pub fn Queue.restore<Item: Owned + Bytes<Anywhere>>(save: [u8]) -> Queue<Item> fails RestoreError {
+  claim if envelope.unwrap(save) is none { fails }
+  claim if succeeds { result.is_at_outset() }
+
   contents = envelope.unwrap(save) else fail :damaged
   Queue<Item>.read(contents) else fail :incompatible
 }
@@ -55,10 +60,9 @@ fn Queue.read<Item: Owned + Bytes<Anywhere>>(contents: [u8]) -> Queue<Item>? {
   if at != contents.size { return none }
 
   policy = saved.policy
-  Queue {
-    backlog: try Backlog.restore(saved.backlog, items),
-    history: try History.restore(policy.rules, saved.releases),
-    balance: try Balance.restore(policy.mix, policy.max_catch_up, saved.surpluses),
-    policy,
-  }
+  backlog = try Backlog.restore(saved.backlog, items)
+  history = try History.restore(policy.rules, saved.releases)
+  balance = try Balance.restore(policy.mix, policy.max_catch_up, saved.surpluses)
+  spec outset = Outset { position: history.log.size, released: backlog.released }
+  Queue { policy, backlog, history, balance, outset: proof_only(outset) }
 }

@@ -5,12 +5,13 @@ pub module
 part laws, promises, saving, proofs/spacing
 
 import bytes { Anywhere, Bytes }
-import ./backlog { Backlog, SavedBacklog, times_passed }
+import ./backlog { Backlog, SavedBacklog, has_no_new_turns, times_passed }
 import ./envelope
 import ./history { History, SavedRelease }
 import ./mix { Balance }
 import ./releases {
-  Release, Stamp, count_breaches, count_within, is_about, is_no_later, is_within, would_break,
+  Release, Stamp, count_breaches, count_within, is_about, is_carried_over, is_no_later, is_within,
+  would_break,
 }
 import ./rules
 
@@ -82,22 +83,25 @@ pub type Queue<Item: Owned> {
   backlog: Backlog<Item>,
   history: History,
   balance: Balance,
+  outset: ProofOnly<Outset>,
 }
   claim @history.rules == @policy.rules
   claim identical(@balance.mix, @policy.mix) and @balance.max_catch_up == @policy.max_catch_up
-  claim keeps_hard_rules(@history.log, @policy.rules)
-  claim keeps_maximums(@backlog, @policy)
-  claim if @policy.max_slip is some(most) { keeps_slip_limit(@backlog, most) }
+  claim keeps_hard_rules(@history.log, @policy.rules, @outset)
+  claim keeps_maximums(@backlog, @policy, @outset)
+  claim if @policy.max_slip is some(most) { keeps_slip_limit(@backlog, most, @outset) }
 
 pub fn Queue.new(take policy: Policy) -> Queue<Item> {
   claim identical(result.policy, old policy)
   claim result.backlog.lanes.size == 0 and result.history.log.size == 0
   claim result.backlog.released.size == 0 and result.balance.items.size == 0
+  claim result.is_at_outset()
 
   Queue {
     backlog: Backlog.new(),
     history: History.new(policy.rules),
     balance: Balance.new(policy.mix, policy.max_catch_up),
+    outset: proof_only(Outset { position: 0, released: [] }),
     policy,
   }
 }
@@ -106,9 +110,15 @@ pub fn Queue.new(take policy: Policy) -> Queue<Item> {
 // only if an old rule about that tag still counts it. A tag keeps its shortfall or excess only if
 // its share is the same fraction as before.
 pub fn Queue.set_policy(edit self, take policy: Policy) {
+  claim identical(@policy, old policy) and @is_at_outset()
+  claim identical(@backlog, old @backlog)
+  claim is_carried_over(@history.log, (old @history).log, (old @policy).rules)
+  claim @balance.carries_on_from(old @balance)
+
   @history.set_rules(policy.rules)
   @balance.set_mix(policy.mix, policy.max_catch_up)
   @policy = policy
+  @outset = proof_only(Outset { position: @history.log.size, released: @backlog.released })
 }
 
 // The number of items that are waiting.
@@ -120,7 +130,11 @@ pub fn Queue.size(self) -> Size {
 
 // The items that are waiting, in the order that they arrived. The list borrows from the queue, so
 // copy what you need from it before you change the queue.
-pub fn Queue.waiting(self) -> List<Waiting<Item>> { @backlog.list().map(((_, waiting)) => waiting) }
+pub fn Queue.waiting(self) -> List<Waiting<Item>> {
+  claim identical(result, @backlog.list().map(listed => listed.1))
+
+  @backlog.list().map(((_, waiting)) => waiting)
+}
 
 // Adds an item. The order of its tags doesn't matter, and nor do repeats.
 pub fn Queue.push(edit self, take item: Item, tags: [Text]) {
@@ -134,9 +148,24 @@ pub fn Queue.push(edit self, take item: Item, tags: [Text]) {
 // That isn't a release, so it passes nothing and counts toward no rule or mix. The test is given
 // each item and its tags once, but not in order of arrival.
 pub fn Queue.withdraw(edit self, is_unwanted: fn(Item, [Text]) -> Bool) -> List<Item> {
-  tickets = @backlog.withdraw(is_unwanted)
+  claim @backlog.has_withdrawn(old @backlog, is_unwanted)
+  claim identical(self, Queue { ..old self, backlog: @backlog })
+  claim result.size == (old @backlog).size - @backlog.size
+  claim any tickets: List<(Size, Item)> {
+    (old @backlog).lists_unwanted(tickets, is_unwanted)
+      and identical(result, tickets.map(ticket => ticket.1))
+  }
+
+  withdrawn = @backlog.withdraw(is_unwanted)
+  proof withdrawal_keeps_limits(old self, @backlog)
+  spec all = withdrawn
   var items = List<Item>()
-  for (_, item) in take tickets { items.push(item) }
+  for at, (_, item) in take withdrawn {
+    invariant identical(items, all[..at].map(ticket => ticket.1))
+
+    items.push(item)
+  }
+
   items
 }
 
@@ -144,6 +173,7 @@ pub fn Queue.withdraw(edit self, is_unwanted: fn(Item, [Text]) -> Bool) -> List<
 // `now`, and any other answer leaves the queue as it was.
 pub fn Queue.next(edit self, now: Moment, fallback: Fallback = :relax) -> Step<Item> {
   claim identical(@policy, old @policy)
+  claim @outset == old @outset
   claim (result is :empty) == (old @backlog).lanes.is_empty()
   claim @accounts_for(old self, now, result)
   claim (old self).reports_breaches(@last_tags(), now, result)
@@ -184,7 +214,7 @@ pub fn Queue.next(edit self, now: Moment, fallback: Fallback = :relax) -> Step<I
 fn Queue.idle(edit self, shortest_delay: Duration?, now: Moment) -> Step<Item> {
   delay = shortest_delay else return :blocked
   if delay == 0s {
-    proof allowed_release_keeps_hard_rules(@history.log, @policy.rules, Release {
+    proof allowed_release_keeps_hard_rules(@history.log, @policy.rules, @outset, Release {
       tags: [],
       stamp: @history.stamp(now),
     })
@@ -274,12 +304,13 @@ fn Queue.release(edit self, tags: [Text], now: Moment) -> Step<Item> {
   proved require not @is_held_back(@backlog.lanes[tags].turn())
   proved require may_pass_others(@backlog, @policy, @backlog.lanes[tags].turn())
   claim identical(@policy, old @policy)
+  claim @outset == old @outset
   claim result.has_item() and @accounts_for(old self, now, result)
   claim @last_tags() == tags and @last_turn() == (old @backlog).lanes[tags].turn()
   claim (old self).reports_breaches(tags, now, result)
   claim if (old self).all_rules_allow(tags, now) { result is :item(_) }
 
-  proof allowed_release_keeps_hard_rules(@history.log, @policy.rules, Release {
+  proof allowed_release_keeps_hard_rules(@history.log, @policy.rules, @outset, Release {
     tags,
     stamp: @history.stamp(now),
   })
@@ -288,7 +319,7 @@ fn Queue.release(edit self, tags: [Text], now: Moment) -> Step<Item> {
   @history.record(tags, now)
   @balance.record(tags)
   item = @backlog.pop(tags)
-  proof pop_keeps_maximums(old @backlog, @backlog, @policy, tags, item)
+  proof pop_keeps_maximums(old @backlog, @backlog, @policy, @outset, tags, item)
   proof pop_keeps_slip_limit(old self, @backlog, tags, item)
   if breaches.is_empty() { :item(item) } else { :relaxed(item, breaches) }
 }

@@ -3,15 +3,20 @@
 part of spacing
 
 // A window that holds the new release holds nothing that the one which ends at it doesn't.
-proof fn allowed_release_keeps_hard_rules(log: [Release], rules: [Rule], release: Release) {
-  require keeps_hard_rules(log, rules)
+proof fn allowed_release_keeps_hard_rules(
+  log: [Release],
+  rules: [Rule],
+  outset: Outset,
+  release: Release,
+) {
+  require keeps_hard_rules(log, rules, outset)
   require every rule in rules {
     every tag in release.tags {
       rule.is_soft or not would_break(log, rule, tag, release.stamp)
     }
   }
 
-  claim keeps_hard_rules(log + [release], rules)
+  claim keeps_hard_rules(log + [release], rules, outset)
 }
 
 // The slip limit doesn't hold back the lane with these tags, so whatever does is a release that's
@@ -109,18 +114,20 @@ proof fn pop_keeps_maximums<Item: Owned>(
   before: Backlog<Item>,
   after: Backlog<Item>,
   policy: Policy,
+  outset: Outset,
   key: [Text],
   item: Item,
 ) {
   require before.lanes.has(key), after.has_popped(before, key, item)
-  require keeps_maximums(before, policy), may_pass_others(before, policy, before.lanes[key].turn())
-  claim keeps_maximums(after, policy)
+  require keeps_maximums(before, policy, outset),
+    may_pass_others(before, policy, before.lanes[key].turn())
+  claim keeps_maximums(after, policy, outset)
 
   turn = before.lanes[key].turn()
   prove every tags, lane in after.lanes {
     every at, ticket in lane.tickets() {
       if policy.is_unrestricted(tags) {
-        not policy.has_reached_maximum(tags, times_passed(ticket.0, after.released) - 1)
+        policy.allowed_last_pass(tags, ticket.0, after.released, outset)
       }
     }
   } by {
@@ -143,12 +150,14 @@ proof fn pop_keeps_slip_limit<Item: Owned>(
   require before.lanes.has(key), after.has_popped(before, key, item)
   require not queue.is_held_back(before.lanes[key].turn())
 
-  claim if queue.policy.max_slip is some(most) { keeps_slip_limit(after, most) }
+  claim if queue.policy.max_slip is some(most) { keeps_slip_limit(after, most, queue.outset) }
 
   most = queue.policy.max_slip else return
   turn = before.lanes[key].turn()
   prove every tags, lane in after.lanes {
-    every at, ticket in lane.tickets() { times_passed(ticket.0, after.released) <= most }
+    every at, ticket in lane.tickets() {
+      times_passed(ticket.0, after.released) <= queue.outset.slip_limit(ticket.0, most)
+    }
   } by {
     prove identical(lane.tickets(), after.tickets(tags))
     prove before.lanes.has(tags)
@@ -156,4 +165,11 @@ proof fn pop_keeps_slip_limit<Item: Owned>(
     prove times_passed(ticket.0, after.released)
       == times_passed(ticket.0, before.released) + Int(ticket.0 < turn)
   }
+}
+
+proof fn withdrawal_keeps_limits<Item: Owned>(queue: Queue<Item>, after: Backlog<Item>) {
+  require has_no_new_turns(after.lanes, queue.backlog.lanes),
+    after.released == queue.backlog.released
+  claim keeps_maximums(after, queue.policy, queue.outset)
+  claim if queue.policy.max_slip is some(most) { keeps_slip_limit(after, most, queue.outset) }
 }

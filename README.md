@@ -3,7 +3,8 @@
 A release queue, written in Stet, that keeps similar items apart. You tag each item, and set spacing
 rules and a target mix. The queue hands out the permitted item that keeps the mix closest to target,
 and can [limit how far an item slips](#how-far-an-item-can-slip) from its turn. It suits playlists,
-assembly lines and campaigns.
+assembly lines and campaigns. A queue can be [saved](#save-and-restore), given a
+[new policy](#change-the-policy) and have [items withdrawn](#list-and-withdraw).
 
 Add it to a program with `stet add PATH/TO/THIS/FOLDER local/spacing`.
 
@@ -81,8 +82,9 @@ default), `:spacer`, `:relax_or_spacer` or `:wait`, and can differ from call to 
 3. If the fallback relaxes, the item with the fewest breaches of soft rules, and none of hard ones.
 4. If the fallback has spacers, and spacers alone would free an item, `:spacer`.
 5. `:wait(until)`, with the first time at which one of the above is possible. Ask again sooner if you
-   push another item.
-6. `:blocked`, if time won't help. The items stay queued, and need another arrival or fallback.
+   push or withdraw an item, or change the policy.
+6. `:blocked`, if time won't help. The items stay queued, and need another arrival, fallback or policy,
+   or a withdrawal.
 
 While an item is at `max_slip`, the answer is the one that it would get if it were the only item
 waiting, so another arrival changes nothing. If several are at that limit, the oldest decides.
@@ -90,12 +92,95 @@ waiting, so another arrival changes nothing. If several are at that limit, the o
 An item that breaks a soft rule comes as `:relaxed(item, breaches)`, with each rule and tag. With
 nothing waiting, the answer is `:empty`.
 
-The queue reads no clock and saves nothing, so a new queue knows nothing of earlier releases.
+## Save and restore
+The queue touches no clock or file, and a new queue knows nothing of earlier releases. To carry on after
+a restart, keep the bytes from `queue.save()`. They hold the policy too, and a queue that's restored
+from them answers every call as the one that was saved would have.
+
+```stet
+import bytes { Bytes }
+import io
+import local/spacing { Policy, Queue, Rule }
+
+data Song { title: Text }
+Song is Bytes { is_saved = true }
+
+fn open_queue() -> Queue<Song> {
+  save = io.read("station.queue") catch e {
+    if e.reason is not :missing { fail e }
+    var queue = Queue<Song>.new(Policy { rules: [Rule.gap(1h, :prefix("artist:"))] })
+    queue.push(Song { title: "Neon" }, ["artist:Ada"])
+    queue.push(Song { title: "Glass" }, ["artist:Ada"])
+    queue.push(Song { title: "Sugar" }, ["artist:Bix"])
+    return queue
+  }
+
+  Queue<Song>.restore(save)
+}
+
+fn main() {
+  var queue = open_queue()
+  step = queue.next(Clock.now())
+
+  // Saving first means that a crash may skip a song, but can't make the queue forget one that played.
+  io.save("station.queue", queue.save())
+  match step {
+    :item(song) | :relaxed(song, _) => Console.print(song.title)
+    :wait(until) => Console.print("Nothing until {until}.")
+    :spacer | :blocked | :empty => Console.print("Nothing to play.")
+  }
+}
+```
+
+Each run plays one song: Neon, then Sugar, and Glass once an hour has passed since Neon.
+
+- `save` and `restore` need items that can be written as bytes, such as Int, Text or a type of yours
+  that `is Bytes`. `is_saved = true` lets a later version of your type upgrade the items in old saves.
+- `restore` fails with a `RestoreError`. It's `:damaged` if the bytes aren't a save, or were cut short
+  or changed. It's `:incompatible` if they're intact but can't be read, as when the items don't fit your
+  type. The checksum is against accidents, and won't stop a forger.
+- `save` only fails, with `TooDeep`, if your type contains itself and an item nests too deeply for
+  Stet's bytes, which allow 256 levels.
+- A save holds the waiting items, the mix's balance and the releases that a rule still counts. It
+  doesn't grow with the older ones.
+
+## Change the policy
+`queue.set_policy(policy)` can be called at any time. Giving a queue the policy that it has changes no
+answer.
+
+- **Waiting items** keep their order and their passes, and are due by the new maximums. One that's
+  already beyond the new `max_slip` counts as at that limit, and isn't passed again.
+- **Earlier releases** carry over tag by tag. One carries over for a tag exactly if an old rule about
+  that tag, hard or soft, would count it against a next release at the time of the last one, item or
+  spacer. The rest are forgotten for good. **So at first a longer window, or a rule on a new tag, sees
+  only that much.** If you raise a gap from one hour to three, an artist who played two hours before the
+  last release may play again at once. To avoid that, add a rule with the longer window well ahead, and a
+  limit too high to reach.
+- What carries over may already exceed a new rule. The rule applies to the releases that follow.
+- **The mix.** A tag whose share is the same fraction as before keeps its shortfall or excess exactly,
+  and any other starts level. An excess beyond the new `max_catch_up` is cut at once, and a shortfall
+  when its tag is served.
+
+## List and withdraw
+```stet
+for each in queue.waiting() { Console.print("{each.item.title} {each.tags}: {each.passes} passes") }
+canceled = queue.withdraw((song, tags) => song.title == "Glass" or tags.has("artist:Bix"))
+```
+
+Both give the items in arrival order, and show an item's tags sorted, with no repeats. The list from
+`waiting` borrows from the queue, so copy what you need from it before you change the queue.
+
+`withdraw` asks your test once about each waiting item, but not in arrival order. A withdrawal isn't a
+release. It passes nothing, fills no place, and counts toward no rule or mix. Withdrawing an item at
+`max_slip` frees what it alone held back.
 
 ## Speed
 Each call of `next` looks at every different tag set that's waiting, so don't give each item a tag that
 no rule needs. In bench/main.stet, a release takes about 1 µs with a million items in 10 sets, 30 µs
 with 1,000 sets, and 150 µs when each of 20,000 items has its own. `max_slip` adds up to a fifth.
+
+With a million numbers waiting in 10 sets, `save`, `restore`, `waiting` and `withdraw` each take under
+0.1 s. They visit every item, so withdraw many in one call. `set_policy` visits none.
 
 - **Push a large campaign in batches** if each recipient has a tag. All at once, 10,000 take about 1 s
   and 40,000 take 35 s. A hundred at a time, a million take 2 s, but the mix and the rules then only
@@ -153,23 +238,35 @@ This is one run of 1,000 cars, with five hard-limited options, 30 cars waiting a
 
 ## What's proved
 These hold for every policy and every series of calls that return. promises.stet and laws.stet state
-them, and mix.stet has the distance from a target mix and what's written off.
+them, mix.stet has the distance from a target mix and what's written off, and releases.stet has which
+releases carry over. A restored queue keeps them too, going by what was read from its save. That this is
+all that the saved queue knew is only tested.
 
 **Rules**
-- No window, of releases or of time, ever holds more of a tag than a hard rule allows.
+- No release leaves a window, of releases or of time, with more of one of its tags than a hard rule of
+  the policy in force allows, counting all that has carried over.
   `Rule.at_most`, `Rule.rate` and `Rule.gap` each give a hard rule with the meaning in the table
   above, and `.soft()` changes nothing but that it's soft.
 - A release reports every rule that it breaks, and no other.
 
 **Slipping**
-- With `max_slip`, no item is ever passed over more than that many times, whatever its tags, the rules
-  and the fallbacks. Below, that counts as a hard rule: an item at the limit is due, and the ones that
-  arrived after it aren't allowed, and have no say in a spacer, a wait or a block.
-- An item that no hard spacing rule is about is never passed over more than its maximum number of times.
+- With `max_slip`, an item that has been passed over that many times or more isn't passed again,
+  whatever its tags, the rules and the fallbacks. Below, that counts as a hard rule: an item at the limit
+  is due, and the ones that arrived after it aren't allowed, and have no say in a spacer, a wait or a
+  block.
+- An item that no hard spacing rule is about is never passed over once it has reached its maximum.
 
 **Catching up**
-- None of what a kind is owed is written off while it goes unserved. Just after it's served, it's owed
-  at most `max_catch_up` items, if that's set.
+- No release writes off any of what a kind is owed while it goes unserved. Just after it's served, it's
+  owed at most `max_catch_up` items, if that's set.
+
+**New policies, lists, withdrawals and saves**
+- A new policy leaves the waiting items, their order and their passes alone. Earlier releases and the
+  mix carry over exactly [as described above](#change-the-policy).
+- `waiting` gives every waiting item once, in arrival order, with its tags and its true passes.
+- `withdraw` removes exactly the items that meet your test, if that has no effects, and returns them in
+  arrival order. It changes nothing else. Nothing but a release changes an item's passes.
+- A save that's cut short, or has any one byte changed, is refused. envelope.stet states that.
 
 **Which item goes**
 - If the hard rules allow an item that's due, then it goes next, or an older one that's due does.
@@ -177,7 +274,8 @@ them, and mix.stet has the distance from a target mix and what's written off.
   oldest if there's a tie. With `max_catch_up`, that's going by what hasn't been written off.
 - Otherwise an item goes only if the fallback relaxes, and then one does if the hard rules allow any.
   It's the one with the fewest breaches, then the best for the mix, then the oldest.
-- Items with identical tags leave in the order that they arrived, and none is lost or repeated.
+- Items with identical tags are released in the order that they arrived. An item waits until it's
+  released or withdrawn, and none is lost or repeated.
 - `Mix.new` accepts exactly the lists with no share out of range and no tag twice, and keeps their
   shares. `size` is the number of items that are waiting.
 
@@ -197,11 +295,15 @@ them, and mix.stet has the distance from a target mix and what's written off.
 - Items are chosen one release at a time. That doesn't say that
   [the target is met](#where-the-mix-falls-short), or that the whole order is the best there is. With
   at most 1 `a` in any 2, a queue of `b a a` blocks after `b a`, though `a b a` would have fitted.
-- They're checked for queues of Int, and of the demo's songs. The queue never looks inside an item.
+- They're checked for queues of Int, and of the demo's songs. The queue only looks inside an item to
+  save it.
 
 ## What's only tested
 - That calls return, and don't panic. Indexes, overflow and the ranges of a policy's numbers are
   checked at run time.
+- That a save can be restored, that the restored queue answers as the saved one would have, and that a
+  save doesn't grow with old releases. That other bytes are refused, even with the right checksum.
+- That giving a queue the policy that it has changes no answer.
 - That the mix is met exactly in each round, if it's all that the policy sets, its shares add up,
   each item has one kind and there's plenty of each.
 - That with `max_catch_up`, kinds that have shares and compete under one rule all keep being served.
@@ -212,4 +314,6 @@ them, and mix.stet has the distance from a target mix and what's written off.
 
 tests/model.tests also compares every answer with a slow model, on random policies of three sizes:
 small ones with many ties; large ones with 15 tags, limits up to 40, windows up to 300 releases and
-times to the microsecond; and ones at the ends of each range. Speed is only measured by hand.
+times to the microsecond; and ones at the ends of each range. Some runs are interrupted by
+withdrawals, new policies and restores, and the model isn't told of the restores. Speed is only measured
+by hand.

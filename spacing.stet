@@ -36,8 +36,8 @@ pub data Policy {
   max_passes: Size? = none,
   // These replace `max_passes` for the items with their tags. If several apply, the lowest does.
   max_passes_by_tag: List<(Text, Size)> = [],
-  // No item is ever passed over more than this many times. One that gets there is due, and holds
-  // back every later arrival until it has gone, even if that takes spacers or a wait.
+  // An item that has been passed over this many times, or more under an earlier policy, is due. It
+  // holds back every later arrival until it has gone, even if that takes spacers or a wait.
   max_slip: Size? = none,
 }
 

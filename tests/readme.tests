@@ -1,4 +1,5 @@
-import spacing { Mix, Policy, Queue, Rule }
+import bytes { Bytes }
+import spacing { Mix, Policy, Queue, Rule, Step }
 
 test "the example in README.md plays what it says" {
   var queue = Queue<Text>.new(Policy {
@@ -18,4 +19,27 @@ test "the example in README.md plays what it says" {
   expect queue.next(start) == :wait(start + 1h)
   expect queue.next(start + 1h) == :item("Glass")
   expect queue.next(start + 1h) == :empty
+}
+
+data Song { title: Text }
+Song is Bytes { is_saved = true }
+
+fn run_once(edit save: List<u8>, now: Moment) -> Step<Song> {
+  var queue = Queue<Song>.restore(save)
+  step = queue.next(now)
+  save = queue.save()
+  step
+}
+
+test "the example of saving in README.md carries on from each run" {
+  var queue = Queue<Song>.new(Policy { rules: [Rule.gap(1h, :prefix("artist:"))] })
+  queue.push(Song { title: "Neon" }, ["artist:Ada"])
+  queue.push(Song { title: "Glass" }, ["artist:Ada"])
+  queue.push(Song { title: "Sugar" }, ["artist:Bix"])
+
+  var save = queue.save()
+  start = Moment.epoch()
+  for title in ["Neon", "Sugar"] { expect run_once(edit save, start) == :item(Song { title }) }
+  expect run_once(edit save, start) == :wait(start + 1h)
+  expect run_once(edit save, start + 1h) == :item(Song { title: "Glass" })
 }

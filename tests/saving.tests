@@ -21,6 +21,25 @@ test "a save of another type of item is refused" {
   expect Queue<Song>.restore(queue.save()) fails :incompatible
 }
 
+data OrderV1 { dollars: u32 }
+OrderV1 is Bytes { is_saved = true }
+
+data Order { cents: Int }
+
+Order is Bytes {
+  is_saved = true
+  version = 2
+  fn upgrade(take old: OrderV1) -> Order { Order { cents: Int(old.dollars) * 100 } }
+}
+
+test "an item that an earlier version of its type saved is upgraded, once" {
+  var earlier = Queue<OrderV1>.new(Policy {})
+  earlier.push(OrderV1 { dollars: 3 }, [])
+  var queue = Queue<Order>.restore(earlier.save())
+  queue = Queue<Order>.restore(queue.save())
+  expect queue.next(start) == :item(Order { cents: 300 })
+}
+
 unique type Ticket { number: Int }
 
 Ticket is Bytes

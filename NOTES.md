@@ -52,5 +52,4 @@ None.
   release.
 - Each change of policy forgets what the policy before it didn't count, even if nothing was released
   under that one.
-- A withdrawal asks my test once about each waiting item, but not in arrival order.
 - Thousands of different tag sets may wait at once. It needn't be fast with more.

@@ -170,7 +170,7 @@ canceled = queue.withdraw((song, tags) => song.title == "Glass" or tags.has("art
 Both give the items in arrival order, and show an item's tags sorted, with no repeats. The list from
 `waiting` borrows from the queue, so copy what you need from it before you change the queue.
 
-`withdraw` asks your test once about each waiting item, but not in arrival order. A withdrawal isn't a
+`withdraw` asks your test once about each waiting item, in arrival order. A withdrawal isn't a
 release. It passes nothing, fills no place, and counts toward no rule or mix. Withdrawing an item at
 `max_slip` frees what it alone held back.
 
@@ -180,7 +180,7 @@ no rule needs. In bench/main.stet, a release takes about 1 µs with a million it
 with 1,000 sets, and 150 µs when each of 20,000 items has its own. `max_slip` adds up to a fifth.
 
 With a million numbers waiting in 10 sets, `save`, `restore`, `waiting` and `withdraw` each take under
-0.1 s. They visit every item, so withdraw many in one call. `set_policy` visits none.
+0.2 s. They visit every item, so withdraw many in one call. `set_policy` visits none.
 
 - **Push a large campaign in batches** if each recipient has a tag. All at once, 10,000 take about 1 s
   and 40,000 take 35 s. A hundred at a time, a million take 2 s, but the mix and the rules then only

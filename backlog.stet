@@ -73,10 +73,10 @@ fn Lane.pop(edit self, released: ProofOnly<List<Size>>, arrivals: ProofOnly<Size
   entry
 }
 
-// Removes the items that meet the test, and returns each with its turn, from the front.
+// Removes the items with these turns, and returns each with its turn, from the front.
 fn Lane.withdraw(
   edit self,
-  is_unwanted: fn(Item) -> Bool,
+  turns: Set<Size>,
   released: ProofOnly<List<Size>>,
   arrivals: ProofOnly<Size>,
 ) -> List<(Size, Item)> {
@@ -84,8 +84,8 @@ fn Lane.withdraw(
 
   spec tickets = (old self).tickets()
   claim @is_sound(released, arrivals)
-  claim identical(@tickets(), tickets.filter(ticket => not is_unwanted(ticket.1)))
-  claim identical(result, tickets.filter(ticket => is_unwanted(ticket.1)))
+  claim identical(@tickets(), tickets.filter(ticket => not turns.has(ticket.0)))
+  claim identical(result, tickets.filter(ticket => turns.has(ticket.0)))
   claim @entries.size + result.size == tickets.size
 
   var kept = Lane<Item> { entries: Deque() }, withdrawn = List<(Size, Item)>()
@@ -94,15 +94,15 @@ fn Lane.withdraw(
     invariant @is_sound(released, arrivals) and kept.is_sound(released, arrivals)
     invariant done == kept.entries.size + withdrawn.size and done <= tickets.size
     invariant identical(@tickets(), tickets[done..])
-    invariant identical(kept.tickets(), tickets[..done].filter(ticket => not is_unwanted(ticket.1)))
-    invariant identical(withdrawn, tickets[..done].filter(ticket => is_unwanted(ticket.1)))
+    invariant identical(kept.tickets(), tickets[..done].filter(ticket => not turns.has(ticket.0)))
+    invariant identical(withdrawn, tickets[..done].filter(ticket => turns.has(ticket.0)))
 
     passes = @passes
     Entry { item, turn, .. } = @pop(released, arrivals)
     prove identical(tickets[done], (turn, item))
     prove every ticket in tickets[..done] { ticket.0 < turn }
     spec done += 1
-    if is_unwanted(item) {
+    if turns.has(turn) {
       withdrawn.push((turn, item))
     } else {
       kept.push(item, turn, passes, released, arrivals)
@@ -285,15 +285,41 @@ pub fn Backlog.pop(edit self, key: [Text]) -> Item {
   take entry.item
 }
 
-// Removes the items that meet the test, and returns each with its turn, in order of arrival.
-pub fn Backlog.withdraw(edit self, is_unwanted: fn(Item, [Text]) -> Bool) -> List<(Size, Item)> {
-  claim @has_withdrawn(old self, is_unwanted)
+// The turns of the items that meet the test, which is given each one once, in order of arrival.
+pub fn Backlog.turns_where(self, test: fn(Item, [Text]) -> Bool) -> Set<Size> {
+  claim @selects(result, test)
+
+  list = @list()
+  var turns = Set<Size>()
+  for at, (turn, waiting) in list {
+    invariant every each: Size {
+      turns.has(each)
+        == any listed in list[..at] { listed.0 == each and test(listed.1.item, listed.1.tags) }
+    }
+
+    if test(waiting.item, waiting.tags) { turns.add(turn) }
+  }
+
+  prove every tags, lane in @lanes {
+    every ticket in lane.tickets() {
+      every listed in list {
+        if listed.0 == ticket.0 { listed.1.describes(tags, ticket, @released) }
+      }
+    }
+  }
+
+  turns
+}
+
+// Removes the items with these turns, and returns each with its turn, in order of arrival.
+pub fn Backlog.withdraw(edit self, turns: Set<Size>) -> List<(Size, Item)> {
+  claim @has_withdrawn(old self, turns)
   claim has_no_new_turns(@lanes, old @lanes)
   claim result.size == old @size - @size
-  claim (old self).lists_unwanted(result, is_unwanted)
+  claim (old self).lists_all_of(result, turns)
 
   var withdrawn = List<(Size, Item)>()
-  for tags, edit lane in @lanes {
+  for _, edit lane in @lanes {
     invariant every key: List<Text> {
       @lanes.has(key) == (old @lanes).has(key)
         and if @lanes.get(key) is some(after) {
@@ -303,7 +329,7 @@ pub fn Backlog.withdraw(edit self, is_unwanted: fn(Item, [Text]) -> Bool) -> Lis
             } else {
               identical(
                 after.tickets(),
-                (old @lanes)[key].tickets().filter(ticket => not is_unwanted(ticket.1, key)),
+                (old @lanes)[key].tickets().filter(ticket => not turns.has(ticket.0)),
               )
             }
         }
@@ -311,7 +337,7 @@ pub fn Backlog.withdraw(edit self, is_unwanted: fn(Item, [Text]) -> Bool) -> Lis
 
     invariant every key, before in old @lanes {
       every ticket in before.tickets() {
-        if not _rest.has(key) and is_unwanted(ticket.1, key) {
+        if not _rest.has(key) and turns.has(ticket.0) {
           any gone in withdrawn { identical(gone, ticket) }
         }
       }
@@ -319,9 +345,7 @@ pub fn Backlog.withdraw(edit self, is_unwanted: fn(Item, [Text]) -> Bool) -> Lis
 
     invariant @lanes.map((_, each) => each.entries.size).sum() + withdrawn.size == @size
 
-    withdrawn.append(
-      lane.withdraw(item => is_unwanted(item, tags), @released, proof_only(@arrivals))
-    )
+    withdrawn.append(lane.withdraw(turns, @released, proof_only(@arrivals)))
   }
 
   spec thinned = @lanes
@@ -429,30 +453,28 @@ pub spec fn Backlog.has_popped(self, before: Backlog<Item>, key: [Text], item: I
     and @arrivals == before.arrivals
 }
 
-// Each lane has lost just the items that meet the test. Nothing has been released, so no item's
-// passes have changed.
-pub spec fn Backlog.has_withdrawn(
-  self,
-  before: Backlog<Item>,
-  is_unwanted: fn(Item, [Text]) -> Bool,
-) -> Bool {
-  @arrivals == before.arrivals and @released == before.released and every key: List<Text> {
-    identical(@tickets(key), before.tickets(key).filter(ticket => not is_unwanted(ticket.1, key)))
+pub spec fn Backlog.selects(self, turns: Set<Size>, test: fn(Item, [Text]) -> Bool) -> Bool {
+  every tags, lane in @lanes {
+    every ticket in lane.tickets() { turns.has(ticket.0) == test(ticket.1, tags) }
   }
 }
 
-// The list is in order of arrival, and has every item that meets the test.
-pub spec fn Backlog.lists_unwanted(
-  self,
-  list: [(Size, Item)],
-  is_unwanted: fn(Item, [Text]) -> Bool,
-) -> Bool {
+// Each lane has lost just the items with these turns. Nothing has been released, so no item's
+// passes have changed.
+pub spec fn Backlog.has_withdrawn(self, before: Backlog<Item>, turns: Set<Size>) -> Bool {
+  @arrivals == before.arrivals and @released == before.released and every key: List<Text> {
+    identical(@tickets(key), before.tickets(key).filter(ticket => not turns.has(ticket.0)))
+  }
+}
+
+// The list is in order of arrival, and has every item with one of these turns.
+pub spec fn Backlog.lists_all_of(self, list: [(Size, Item)], turns: Set<Size>) -> Bool {
   (every j in 0..list.size {
     every i in 0..j { list[i].0 <= list[j].0 }
   })
-    and every tags, lane in @lanes {
+    and every _, lane in @lanes {
       every ticket in lane.tickets() {
-        if is_unwanted(ticket.1, tags) {
+        if turns.has(ticket.0) {
           any listed in list { identical(listed, ticket) }
         }
       }

@@ -146,17 +146,22 @@ pub fn Queue.push(edit self, take item: Item, tags: [Text]) {
 
 // Removes every waiting item that meets the test, and returns them in the order that they arrived.
 // That isn't a release, so it passes nothing and counts toward no rule or mix. The test is given
-// each item and its tags once, but not in order of arrival.
+// each item and its tags once, in order of arrival.
 pub fn Queue.withdraw(edit self, is_unwanted: fn(Item, [Text]) -> Bool) -> List<Item> {
-  claim @backlog.has_withdrawn(old @backlog, is_unwanted)
   claim identical(self, Queue { ..old self, backlog: @backlog })
   claim result.size == (old @backlog).size - @backlog.size
-  claim any tickets: List<(Size, Item)> {
-    (old @backlog).lists_unwanted(tickets, is_unwanted)
-      and identical(result, tickets.map(ticket => ticket.1))
+  claim any chosen: Set<Size> {
+    (old @backlog).selects(chosen, is_unwanted)
+      and @backlog.has_withdrawn(old @backlog, chosen)
+      and any tickets: List<(Size, Item)> {
+        (old @backlog).lists_all_of(tickets, chosen)
+          and identical(result, tickets.map(ticket => ticket.1))
+      }
   }
 
-  withdrawn = @backlog.withdraw(is_unwanted)
+  // The test is done with before anything changes, so the queue's claims hold whatever it does.
+  turns = @backlog.turns_where(is_unwanted)
+  withdrawn = @backlog.withdraw(turns)
   proof withdrawal_keeps_limits(old self, @backlog)
   spec all = withdrawn
   var items = List<Item>()

@@ -502,7 +502,7 @@ test "a withdrawal leaves the other items' passes as they were" {
   expect withdraw_all(edit queue, "a1") == "" and listed(queue) == "a6:1"
 }
 
-test "a withdrawal's test is given each item and its tags once" {
+test "a withdrawal's test is given each item and its tags once, in arrival order" {
   var queue = queue_of(Policy {}, "b1 bab2 3 b4"), asked = List<Text>()
   withdrawn = queue.withdraw((name, tags) => {
     asked.push("{name}:{tags.join(",")}")
@@ -510,7 +510,7 @@ test "a withdrawal's test is given each item and its tags once" {
   })
 
   expect withdrawn == ["b1", "bab2", "b4"]
-  expect asked.sorted() == ["3:", "b1:b", "b4:b", "bab2:a,b"]
+  expect asked == ["b1:b", "bab2:a,b", "3:", "b4:b"]
   expect queue.withdraw((_, _) => true) == ["3"] and queue.next(start) == :empty
 }
 

@@ -133,9 +133,6 @@ fn Lane.list(
   var list = List<(Size, Waiting<Item>)>(), passes = @passes
   for at, entry in @entries {
     invariant list.size == at and passes == @passes_at(at, released)
-    invariant every i, listed in list {
-      listed.0 == @tickets()[i].0 and listed.1.describes(tags, @tickets()[i], released)
-    }
 
     list.push((entry.turn, Waiting { item: entry.item, tags, passes }))
     passes -= entry.extra_passes

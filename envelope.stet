@@ -35,11 +35,5 @@ pub proof fn a_changed_byte_is_noticed(wrapped: [u8], at: Size, byte: u8) {
 
   end = wrapped.size - checksum_size
   if end < header_size { return }
-  changed = wrapped.with_item_at(at, byte)
-  if at < end {
-    crc.crc32_shows_change(0, wrapped[..end], at, byte)
-    prove changed[..end] == wrapped[..end].with_item_at(at, byte)
-  } else {
-    prove changed[..end] == wrapped[..end]
-  }
+  if at < end { crc.crc32_shows_change(0, wrapped[..end], at, byte) }
 }

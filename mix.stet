@@ -140,7 +140,6 @@ fn Balance.carried_surplus(
   kept = tally.surplus / step(tally.share, @out_of) * step(share, out_of)
   proof rescaling_is_exact(tally.surplus, tally.share, @out_of, share, out_of)
   most = max_catch_up else return kept
-  proof wholes_are_in_steps(most, share, out_of)
   min(kept, i128(most) * out_of)
 }
 

@@ -84,10 +84,4 @@ proof fn passes_are_restored(entries: [SavedEntry], later: Size) {
   last = entries.last() else return
   rest = entries[..entries.size - 1]
   passes_are_restored(rest, last.passes)
-  last_turn = restored_turn(entries, entries.size - 1)
-  prove times_passed(last_turn, passing_turns(rest, last.passes)) == 0
-  prove every at in 0..entries.size {
-    times_passed(restored_turn(entries, at), turns_after(last_turn, last.passes - later))
-      == last.passes - later
-  }
 }

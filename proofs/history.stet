@@ -126,6 +126,7 @@ proof fn waiting_is_safe(
   require stands_for(stamps, log, rules, tag, since), is_no_later(since, next)
   claim stands_for(stamps, log, rules, tag, next)
 
+  // On both sides, what's counted later follows from what's counted now.
   nothing_is_counted_again(stamps, rules, tag, since, next)
   nothing_is_counted_again(logged(log, tag), rules, tag, since, next)
 }

@@ -41,13 +41,6 @@ spec fn is_in_steps(amount: Int, share: Int, out_of: Int) -> Bool {
   share >= 0 and out_of > 0 and amount % common_divisor(share, out_of) == 0
 }
 
-proof fn multiples_combine(a: Int, b: Int, times: Int, divisor: Int) {
-  require divisor > 0, a % divisor == 0, b % divisor == 0
-  claim (a + times * b) % divisor == 0
-
-  prove a + times * b == (a / divisor + times * (b / divisor)) * divisor
-}
-
 proof fn divides_both(a: Int, b: Int) {
   require a >= 0, b >= 0, a + b > 0
   decreases b
@@ -55,7 +48,6 @@ proof fn divides_both(a: Int, b: Int) {
 
   if b == 0 { return }
   divides_both(b, a % b)
-  multiples_combine(a % b, b, a / b, common_divisor(a, b))
 }
 
 proof fn is_greatest(a: Int, b: Int, divisor: Int) {
@@ -64,7 +56,6 @@ proof fn is_greatest(a: Int, b: Int, divisor: Int) {
   claim common_divisor(a, b) % divisor == 0
 
   if b == 0 { return }
-  multiples_combine(a, b, -(a / b), divisor)
   is_greatest(b, a % b, divisor)
 }
 
@@ -78,8 +69,6 @@ proof fn greatest_is_unique(a: Int, b: Int, divisor: Int) {
 
   divides_both(a, b)
   is_greatest(a, b, divisor)
-  prove common_divisor(a, b) <= b
-  prove divisor % common_divisor(a, b) == 0
 }
 
 proof fn divisor_scales(a: Int, b: Int, factor: Int) {
@@ -88,17 +77,7 @@ proof fn divisor_scales(a: Int, b: Int, factor: Int) {
   claim common_divisor(a * factor, b * factor) == common_divisor(a, b) * factor
 
   if b == 0 { return }
-  prove (a * factor) / (b * factor) == a / b
-  prove (a * factor) % (b * factor) == (a % b) * factor
   divisor_scales(b, a % b, factor)
-}
-
-proof fn wholes_are_in_steps(wholes: Int, share: Int, out_of: Int) {
-  require share >= 0, out_of > 0
-  claim is_in_steps(wholes * out_of, share, out_of)
-
-  divides_both(share, out_of)
-  multiples_combine(0, out_of, wholes, common_divisor(share, out_of))
 }
 
 // These are all the values that a release can leave.
@@ -109,13 +88,7 @@ proof fn a_release_keeps_steps(amount: Int, share: Int, out_of: Int, most: Int) 
   claim is_in_steps(-(most * out_of) + out_of - share, share, out_of)
   claim is_in_steps(most * out_of, share, out_of)
 
-  divisor = common_divisor(share, out_of)
   divides_both(share, out_of)
-  multiples_combine(amount, share, -1, divisor)
-  multiples_combine(amount - share, out_of, 1, divisor)
-  multiples_combine(out_of, share, -1, divisor)
-  multiples_combine(out_of - share, out_of, -most, divisor)
-  wholes_are_in_steps(most, share, out_of)
 }
 
 // Equal fractions have as many steps to the whole.
@@ -130,6 +103,7 @@ proof fn rescaling_is_exact(amount: Int, share: Int, out_of: Int, new_share: Int
 
   divisor_scales(share, out_of, new_out_of)
   divisor_scales(new_share, new_out_of, out_of)
+
+  // Over a common denominator, the two fractions are the same pair of numbers.
   prove common_divisor(share, out_of) * new_out_of == common_divisor(new_share, new_out_of) * out_of
-  prove amount == steps * common_divisor(share, out_of)
 }

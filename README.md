@@ -190,7 +190,7 @@ With a million numbers waiting in 10 sets, `save`, `restore`, `waiting` and `wit
   took 2 ms a release.
 
 ## How far an item can slip
-An item that no hard rule is about is never passed over more than its maximum number of times. For
+An item that no hard rule is about is never passed over once it has reached its maximum. For
 other items, the maximum only says when they're due. **Without `max_slip`, there's no limit** to how
 many others go first while a hard rule forbids a due item.
 
@@ -265,7 +265,7 @@ all that the saved queue knew is only tested.
   mix carry over exactly [as described above](#change-the-policy).
 - `waiting` gives every waiting item once, in arrival order, with its tags and its true passes.
 - `withdraw` removes exactly the items that meet your test, if that has no effects, and returns them in
-  arrival order. It changes nothing else. Nothing but a release changes an item's passes.
+  arrival order. It changes nothing else, not even the other items' passes.
 - A save that's cut short, or has any one byte changed, is refused. envelope.stet states that.
 
 **Which item goes**

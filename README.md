@@ -302,7 +302,8 @@ all that the saved queue knew is only tested.
 - That calls return, and don't panic. Indexes, overflow and the ranges of a policy's numbers are
   checked at run time.
 - That a save can be restored, that the restored queue answers as the saved one would have, and that a
-  save doesn't grow with old releases. That other bytes are refused, even with the right checksum.
+  save doesn't grow with old releases.
+- That other bytes with the right checksum are refused, unless they describe a working queue.
 - That giving a queue the policy that it has changes no answer.
 - That the mix is met exactly in each round, if it's all that the policy sets, its shares add up,
   each item has one kind and there's plenty of each.

@@ -1,7 +1,11 @@
 # Notes
 
 ## Open questions
-None.
+- **Should a requested item overtake older items with identical tags?** The ticket says that it goes as
+  soon as it can, and SPEC.md says that such items keep their order. For now it doesn't overtake them
+  (rule 4). So that it needn't wait for the mix, they go early too, though nobody requested them.
+- **Should a request go before an item that's due, or pass one at `max_slip`?** The ticket names neither.
+  For now it doesn't (rules 3 and 8).
 
 ## Rules that must always hold
 1. No release breaks a hard rule of the policy in force, counting all that has carried over, even for
@@ -9,11 +13,13 @@ None.
 2. I'm told of every soft rule that a release breaks, and of none that it keeps.
 3. An item that has been passed over its maximum number of times goes next as soon as the hard rules
    allow it. If several are due, the oldest goes first.
-4. Items with identical tags are released in the order that they arrived. Every item that I push is
-   waiting, released or withdrawn, and only one of those.
-5. Unless an item is due, I get the permitted item that keeps the mix closest to my target.
+4. Items with identical tags are released in the order that they arrived, requested or not. Every item
+   that I push is waiting, released or withdrawn, and only one of those.
+5. Unless an item is due, I get the oldest requested item that's permitted and has no item with identical
+   tags ahead of it. Failing that, I get the first item ahead of the oldest request that only such items
+   hold back. Failing that, I get the permitted item that keeps the mix closest to my target.
 6. The queue only waits, emits a spacer or relaxes a rule for an item that isn't due when no item is
-   permitted.
+   permitted. A request is no reason to break a rule, even a soft one.
 7. None of what a kind is owed is written off while it goes unserved, unless a new policy changes or
    drops its share.
 8. With `max_slip` set, an item that has been passed over that many times, or more under an earlier
@@ -22,6 +28,8 @@ None.
    that item is released or withdrawn.
 9. Nothing but a release changes how often an item has been passed.
 10. A restored queue answers every series of calls exactly as the one that was saved would have.
+11. Making a request releases nothing, and changes no item's tags, place or passes. A request lasts until
+    its item is released or withdrawn, and affects no answer after that but through what was released.
 
 ## Other rules
 - An item is passed over each time that one which arrived after it is released first. Older items and
@@ -36,12 +44,13 @@ None.
   behind. A tie goes to the item that arrived first.
 - The choice of an item sees each tag's whole shortfall. With `max_catch_up`, a release then cuts the
   shortfalls of the item's own tags to that, counts the item, and cuts any tag's excess, in that order.
-- Among items with equally few breaches, the mix decides, and then arrival. A rule that's broken for
-  two tags is two breaches, and so is one that the policy lists twice.
+- Among items with equally few breaches, requests decide as in rule 5, then the mix, and then arrival. So
+  the mix never chooses between two requests. A rule that's broken for two tags is two breaches, and so
+  is one that the policy lists twice.
 - Spacers don't count toward the mix, and an empty queue never emits one.
 - The mix never holds back an item, even one whose share is 0, when there's nothing better.
 - Tags are compared byte for byte. Their order on an item doesn't matter, and nor do repeats, so the
-  list of waiting items and a withdrawal's test get them sorted, with no repeats.
+  list of waiting items and the test of a withdrawal or a request get them sorted, with no repeats.
 - A time that's earlier than the last release counts as the time of that release, so setting the
   clock back never shortens a gap.
 - A time far in the future is believed. After a release at such a time, the rules of time stand still

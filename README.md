@@ -257,6 +257,9 @@ all that the saved queue knew is only tested.
 - An item that no hard spacing rule is about is never passed over once it has reached its maximum.
 
 **Catching up**
+- In a new queue every tag is level. An item's release moves each tag's shortfall or excess by exactly
+  what its share and `max_catch_up` say, and leaves alone the balance that was carried over. A spacer
+  moves none.
 - No release writes off any of what a kind is owed while it goes unserved. Just after it's served, it's
   owed at most `max_catch_up` items, if that's set.
 

@@ -205,7 +205,7 @@ pub fn Balance.cost(self, tags: [Text]) -> i128 {
 
 pub fn Balance.record(edit self, tags: [Text]) {
   claim identical(@mix, old @mix) and @max_catch_up == old @max_catch_up
-  claim @items == old @items + [tags]
+  claim @has_recorded(old self, tags)
 
   // A kind that goes unserved is still owed all that it was, and its share of this item too.
   claim every tag, share in @mix.shares {
@@ -292,12 +292,29 @@ spec fn surplus(
 }
 
 // How far behind its share a tag is held to be when an item is chosen, times `out_of`.
-spec fn Balance.shortfall(self, tag: Text) -> Int {
+pub spec fn Balance.shortfall(self, tag: Text) -> Int {
   if @tallies.get(tag) is some(tally) { -tally.surplus } else { 0 }
 }
 
 spec fn Balance.opening_surplus(self, tag: Text) -> Int {
   if @opening.get(tag) is some(tally) { tally.surplus } else { 0 }
+}
+
+// The item is counted, and what was carried over is left alone. So each tag's surplus has moved
+// from where it was by just what this one item does to it.
+pub spec fn Balance.has_recorded(self, before: Balance, tags: [Text]) -> Bool {
+  @items == before.items + [tags]
+    and identical(@opening, before.opening)
+    and every tag, share in before.mix.shares {
+      -@shortfall(tag) == surplus(
+        -before.shortfall(tag),
+        [tags],
+        tag,
+        share,
+        before.mix.out_of,
+        before.max_catch_up,
+      )
+    }
 }
 
 pub spec fn Balance.carries_on_from(self, before: Balance) -> Bool {

@@ -184,7 +184,7 @@ spec fn Queue.accounts_for(self, before: Queue<Item>, now: Moment, step: Step<It
   match step {
     :item(item) | :relaxed(item, _) => is_logged
       and @backlog.has_popped(before.backlog, tags, item)
-      and @balance.items == before.balance.items + [tags]
+      and @balance.has_recorded(before.balance, tags)
     :spacer =>
       is_logged and tags.size == 0 and identical(self, Queue { ..before, history: @history })
     :wait(_) | :blocked | :empty => identical(self, before)

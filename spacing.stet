@@ -95,6 +95,7 @@ pub fn Queue.new(take policy: Policy) -> Queue<Item> {
   claim identical(result.policy, old policy)
   claim result.backlog.lanes.size == 0 and result.history.log.size == 0
   claim result.backlog.released.size == 0 and result.balance.items.size == 0
+  claim every tag: Text { result.balance.shortfall(tag) == 0 }
   claim result.is_at_outset()
 
   Queue {

@@ -10,6 +10,7 @@ type Entry<Item: Owned> {
   // How many more times it has been passed over than the entry behind it. Keeping differences lets
   // a release pass a whole run of entries without visiting each one.
   extra_passes: Size = 0,
+  is_requested: Bool = false,
 }
 
 pub type Lane<Item: Owned> {
@@ -31,6 +32,7 @@ fn Lane.push(
   take item: Item,
   turn: Size,
   passes: Size,
+  is_requested: Bool,
   released: ProofOnly<List<Size>>,
   arrivals: ProofOnly<Size>,
 ) {
@@ -40,7 +42,7 @@ fn Lane.push(
   claim identical(@tickets(), (old self).tickets() + [(turn, old item)])
 
   if edit @entries.last() is some(last) { last.extra_passes -= passes } else { @passes = passes }
-  @entries.push_back(Entry { item, turn, extra_passes: passes })
+  @entries.push_back(Entry { item, turn, extra_passes: passes, is_requested })
 }
 
 // Counts a pass against every entry that arrived before this turn.
@@ -98,14 +100,14 @@ fn Lane.withdraw(
     invariant identical(withdrawn, tickets[..done].filter(ticket => turns.has(ticket.0)))
 
     passes = @passes
-    Entry { item, turn, .. } = @pop(released, arrivals)
+    Entry { item, turn, is_requested, .. } = @pop(released, arrivals)
     prove identical(tickets[done], (turn, item))
     prove every ticket in tickets[..done] { ticket.0 < turn }
     spec done += 1
     if turns.has(turn) {
       withdrawn.push((turn, item))
     } else {
-      kept.push(item, turn, passes, released, arrivals)
+      kept.push(item, turn, passes, is_requested, released, arrivals)
     }
   }
 
@@ -113,9 +115,21 @@ fn Lane.withdraw(
   withdrawn
 }
 
-// An item that's waiting, its tags, sorted and without repeats, and how many times it has been
-// passed over. The item and the tags are borrowed from the queue.
-pub data Waiting<Item: Owned> { item: read Item, tags: [Text], passes: Size }
+// Requests the items with these turns, and returns how many there are.
+fn Lane.request(edit self, turns: Set<Size>) -> Size {
+  var count: Size = 0
+  for at in 0..@entries.size {
+    if not turns.has(@entries[at].turn) { continue }
+    @entries[at].is_requested = true
+    count += 1
+  }
+
+  count
+}
+
+// An item that's waiting, its tags, sorted and without repeats, how many times it has been passed
+// over, and whether it's requested. The item and the tags are borrowed from the queue.
+pub data Waiting<Item: Owned> { item: read Item, tags: [Text], passes: Size, is_requested: Bool }
 
 // Each entry with its turn, from the front.
 fn Lane.list(
@@ -134,7 +148,8 @@ fn Lane.list(
   for at, entry in @entries {
     invariant list.size == at and passes == @passes_at(at, released)
 
-    list.push((entry.turn, Waiting { item: entry.item, tags, passes }))
+    waiting = Waiting { item: entry.item, tags, passes, is_requested: entry.is_requested }
+    list.push((entry.turn, waiting))
     passes -= entry.extra_passes
   }
 
@@ -356,16 +371,23 @@ pub fn Backlog.withdraw(edit self, turns: Set<Size>) -> List<(Size, Item)> {
   withdrawn
 }
 
+// Requests the items with these turns, and returns how many there are.
+pub fn Backlog.request(edit self, turns: Set<Size>) -> Size {
+  var count: Size = 0
+  for _, edit lane in @lanes { count += lane.request(turns) }
+  count
+}
+
 // All that's saved of the waiting items but the items themselves. The entries are in order of
 // arrival, and each has the index of its tags in `tag_sets`.
 pub data SavedBacklog { tag_sets: List<List<Text>>, entries: List<SavedEntry> }
-pub data SavedEntry { tag_set: Size, passes: Size }
+pub data SavedEntry { tag_set: Size, passes: Size, is_requested: Bool = false }
 
 pub fn SavedBacklog.of<Item: Owned>(waiting: [Waiting<Item>]) -> SavedBacklog {
   var indexes = Map<List<Text>, Size>(), entries = List<SavedEntry>()
   for each in waiting {
     tag_set = indexes.get_or_insert(each.tags, indexes.size)
-    entries.push(SavedEntry { tag_set, passes: each.passes })
+    entries.push(SavedEntry { tag_set, passes: each.passes, is_requested: each.is_requested })
   }
 
   SavedBacklog { tag_sets: indexes.keys(), entries }
@@ -401,7 +423,8 @@ pub fn Backlog.restore(saved: SavedBacklog, take items: List<Item>) -> Backlog<I
 
     // Turns start again at the oldest item. Each release that passed that one and not this one had
     // arrived between them.
-    lane.push(item, at + most_passes - entry.passes, entry.passes, released, proof_only(arrivals))
+    turn = at + most_passes - entry.passes
+    lane.push(item, turn, entry.passes, entry.is_requested, released, proof_only(arrivals))
   }
 
   Backlog { lanes, size: saved.entries.size, arrivals, released }

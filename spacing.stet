@@ -107,9 +107,9 @@ pub fn Queue.new(take policy: Policy) -> Queue<Item> {
   }
 }
 
-// Waiting items keep their order and their passes. The new rules count an earlier release for a tag
-// only if an old rule about that tag still counts it. A tag keeps its shortfall or excess only if
-// its share is the same fraction as before.
+// Waiting items keep their order, passes and requests. The new rules count an earlier release for a
+// tag only if an old rule about that tag still counts it. A tag keeps its shortfall or excess only
+// if its share is the same fraction as before.
 pub fn Queue.set_policy(edit self, take policy: Policy) {
   claim identical(@policy, old policy) and @is_at_outset()
   claim identical(@backlog, old @backlog)
@@ -173,6 +173,14 @@ pub fn Queue.withdraw(edit self, is_unwanted: fn(Item, [Text]) -> Bool) -> List<
   }
 
   items
+}
+
+// Requests every waiting item that meets the test, and returns how many did, counting those that
+// were already requested. The test is given each item and its tags once, in order of arrival. A
+// request lasts until its item is released or withdrawn.
+pub fn Queue.request(edit self, is_wanted: fn(Item, [Text]) -> Bool) -> Size {
+  turns = @backlog.turns_where(is_wanted)
+  @backlog.request(turns)
 }
 
 // Releases the next item, or says what to do instead. An item or a spacer counts as released at

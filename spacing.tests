@@ -668,6 +668,51 @@ test "a save doesn't grow with the releases that have left every window" {
   expect sizes.size == 1
 }
 
+fn request_all(edit queue: Queue<Text>, names: Str) -> Size {
+  queue.request((name, _) => names.words().has(name))
+}
+
+fn requested(queue: Queue<Text>) -> Text {
+  queue.waiting().filter(each => each.is_requested).map(each => copy each.item).join(" ")
+}
+
+test "a request counts the items that meet its test, even those that were already requested" {
+  var queue = queue_of(Policy {}, "a1 b2 c3 d4")
+  expect request_all(edit queue, "d4") == 1
+  expect request_all(edit queue, "b2 d4") == 2
+  expect queue.request((_, tags) => tags.has("z")) == 0
+  expect listed(queue) == "a1:0 b2:0 c3:0 d4:0" and requested(queue) == "b2 d4"
+}
+
+test "a request's test is given each item and its tags once, in arrival order" {
+  var queue = queue_of(Policy {}, "b1 bab2 3 b4"), asked = List<Text>()
+  expect request_all(edit queue, "bab2") == 1
+  count = queue.request((name, tags) => {
+    asked.push("{name}:{tags.join(",")}")
+    tags.has("b")
+  })
+
+  expect count == 3 and requested(queue) == "b1 bab2 b4"
+  expect asked == ["b1:b", "bab2:a,b", "3:", "b4:b"]
+}
+
+test "a request outlasts a restart and a new policy, and doesn't cover later arrivals" {
+  var queue = queue_of(Policy {}, "a1 b2 c3")
+  expect queue.request((_, tags) => tags.has("c") or tags.has("d")) == 1
+  push_all(edit queue, "d4")
+  queue = restored(queue)
+  queue.set_policy(Policy { mix: a_and_b(2, 1, 1) })
+  expect requested(queue) == "c3"
+}
+
+test "a request ends when its item is withdrawn" {
+  var queue = queue_of(Policy {}, "a1 b2")
+  expect request_all(edit queue, "b2") == 1 and withdraw_all(edit queue, "b2") == "b2"
+  push_all(edit queue, "b3")
+  expect requested(queue) == ""
+  expect drain(edit queue) == "a1 b3"
+}
+
 unique type Ticket { number: Int }
 
 test "an item needn't be one that can be copied" {
@@ -675,6 +720,7 @@ test "an item needn't be one that can be copied" {
   queue.push(Ticket { number: 7 }, [])
   queue.push(Ticket { number: 8 }, [])
   expect queue.waiting().map(waiting => waiting.item.number) == [7, 8]
+  expect queue.request((each, _) => each.number == 7) == 1
   expect queue.withdraw((each, _) => each.number == 8).map(each => each.number) == [8]
   expect queue.next(start) is :item(ticket) and ticket.number == 7
 }

@@ -5,7 +5,7 @@ import spacing { Breach, Count, Fallback, Mix, Policy, Queue, Rule, Scope, Step,
 
 const forever = Duration.from_ms(Int.max_value())
 
-data Waiting { id: Int, tags: Set<Text>, passes: Int = 0 }
+data Waiting { id: Int, tags: Set<Text>, passes: Int = 0, is_requested: Bool = false }
 data Released { tags: Set<Text>, time: Moment, is_spacer: Bool = false }
 
 data Model {
@@ -151,6 +151,14 @@ fn Model.withdraw(edit self, is_unwanted: fn(Waiting) -> Bool) -> List<Int> {
   ids = @waiting.filter(is_unwanted).map(item => item.id)
   @waiting.retain(item => not ids.has(item.id))
   ids
+}
+
+fn Model.request(edit self, is_wanted: fn(Waiting) -> Bool) -> Int {
+  for edit item in @waiting {
+    if is_wanted(item) { item.is_requested = true }
+  }
+
+  @waiting.count(is_wanted)
 }
 
 // Whether a rule would count this tag of the release at `at` against a next release, at the time of
@@ -351,6 +359,8 @@ fn policy_of(model: Model) -> Policy {
 fn expect_same_list(queue: Queue<Int>, model: Model) {
   expect queue.waiting().map(waiting => (Int(waiting.item), copy waiting.tags, Int(waiting.passes)))
     == model.waiting.map(item => (item.id, item.tags.keys().sorted(), item.passes))
+  expect queue.waiting().map(waiting => waiting.is_requested)
+    == model.waiting.map(item => item.is_requested)
 }
 
 fn withdraw_some(scale: Scale, edit rng: Rng, edit queue: Queue<Int>, edit model: Model) {
@@ -361,7 +371,16 @@ fn withdraw_some(scale: Scale, edit rng: Rng, edit queue: Queue<Int>, edit model
     == model.withdraw(item => item.id % one_in == 0 and item.tags.has(tag) == has_tag)
 }
 
-// Makes one of the calls that neither push nor release.
+fn request_some(scale: Scale, edit rng: Rng, edit queue: Queue<Int>, edit model: Model) {
+  one_in = 1 + rng.below(8)
+  tag = pick(edit rng, scale.tags)
+  has_tag = rng.below(2) == 0
+  expect queue.request((id, tags) => id % one_in == 0 and tags.has(tag) == has_tag)
+    == model.request(item => item.id % one_in == 0 and item.tags.has(tag) == has_tag)
+  expect_same_list(queue, model)
+}
+
+// Withdraws some items, sets a policy or restores a save.
 fn interrupt(scale: Scale, edit rng: Rng, edit queue: Queue<Int>, edit model: Model) {
   match rng.below(5) {
     0 => withdraw_some(scale, edit rng, edit queue, edit model)
@@ -381,9 +400,9 @@ fn interrupt(scale: Scale, edit rng: Rng, edit queue: Queue<Int>, edit model: Mo
   expect_same_list(queue, model)
 }
 
-// Runs both through the same random steps, with about this many interruptions, and returns the
-// queue's answers.
-fn compare(scale: Scale, seed: Int, interruptions: Int = 0) -> List<Step<Int>> {
+// Runs both through the same random steps, with about this many interruptions and requests, and
+// returns the queue's answers.
+fn compare(scale: Scale, seed: Int, interruptions: Int = 0, requests: Int = 0) -> List<Step<Int>> {
   var rng = random.new(seed), answers = List<Step<Int>>(), now = Moment.epoch()
   var model = scale.model(edit rng)
   var queue = Queue<Int>.new(policy_of(model))
@@ -391,6 +410,10 @@ fn compare(scale: Scale, seed: Int, interruptions: Int = 0) -> List<Step<Int>> {
   for id in 0..scale.calls {
     while interruptions > 0 and rng.below(scale.calls) < interruptions {
       interrupt(scale, edit rng, edit queue, edit model)
+    }
+
+    while requests > 0 and rng.below(scale.calls) < requests {
+      request_some(scale, edit rng, edit queue, edit model)
     }
 
     if rng.below(10) < push_chance {
@@ -439,6 +462,18 @@ test "the queue agrees with the model when it's interrupted" (seed: Int) {
 test "the queue agrees with the model on large policies when it's interrupted" (seed: Int) {
   set_time_limit(120s)
   _ = compare(large, seed, interruptions: 20)
+}
+
+test "the queue agrees with the model when items are requested" (seed: Int) {
+  set_time_limit(120s)
+  _ = compare(small, seed, requests: 30)
+  _ = compare(small, seed, interruptions: 20, requests: 20)
+  _ = compare(extreme, seed, interruptions: 8, requests: 20)
+}
+
+test "the queue agrees with the model on large policies when items are requested" (seed: Int) {
+  set_time_limit(120s)
+  _ = compare(large, seed, interruptions: 10, requests: 30)
 }
 
 fn answers_at(scale: Scale, runs: Int) -> List<Step<Int>> {

@@ -99,4 +99,5 @@ const first_save: List<Text> = [
 test "a save from the first version still opens" {
   save = codec.from_hex(first_save.join("")) else panic("the sample is in hex")
   expect Queue<Text>.restore(save).save() == sample().save()
+  expect Queue<Text>.restore(save).waiting().all(waiting => not waiting.is_requested)
 }

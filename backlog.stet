@@ -17,6 +17,8 @@ pub type Lane<Item: Owned> {
   entries: Deque<Entry<Item>>,
   // How many times the item at the front has been passed over by one that arrived after it.
   pub readonly passes: Size = 0,
+  // The turn of the oldest item that's requested.
+  oldest_request: Size? = none,
 }
 
 // The turn of the item at the front.
@@ -24,6 +26,14 @@ pub fn Lane.turn(self) -> Size {
   claim result == @tickets()[0].0
 
   @entries[0].turn
+}
+
+// Where requests put this lane in the order of release, lowest first. A requested item at the front
+// of its lane can go at once. One that's further back can't overtake, so the items ahead of it are
+// cleared next. Either way, the older request comes first.
+pub fn Lane.request_rank(self) -> (Int, Int) {
+  turn = @oldest_request else return (2, 0)
+  (if turn == @turn() { 0 } else { 1 }, turn)
 }
 
 // Adds an entry at the back that has already been passed over this many times.
@@ -42,6 +52,7 @@ fn Lane.push(
   claim identical(@tickets(), (old self).tickets() + [(turn, old item)])
 
   if edit @entries.last() is some(last) { last.extra_passes -= passes } else { @passes = passes }
+  if is_requested and @oldest_request is none { @oldest_request = turn }
   @entries.push_back(Entry { item, turn, extra_passes: passes, is_requested })
 }
 
@@ -72,7 +83,16 @@ fn Lane.pop(edit self, released: ProofOnly<List<Size>>, arrivals: ProofOnly<Size
 
   entry = @entries.pop_front() else panic("no lane is empty")
   @passes -= entry.extra_passes
+  if entry.is_requested { @oldest_request = @find_oldest_request() }
   entry
+}
+
+fn Lane.find_oldest_request(self) -> Size? {
+  for entry in @entries {
+    if entry.is_requested { return entry.turn }
+  }
+
+  none
 }
 
 // Removes the items with these turns, and returns each with its turn, from the front.
@@ -124,6 +144,7 @@ fn Lane.request(edit self, turns: Set<Size>) -> Size {
     count += 1
   }
 
+  @oldest_request = @find_oldest_request()
   count
 }
 

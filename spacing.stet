@@ -178,6 +178,9 @@ pub fn Queue.withdraw(edit self, is_unwanted: fn(Item, [Text]) -> Bool) -> List<
 // Requests every waiting item that meets the test, and returns how many did, counting those that
 // were already requested. The test is given each item and its tags once, in order of arrival. A
 // request lasts until its item is released or withdrawn.
+//
+// A requested item goes as soon as every rule allows, whatever the mix, though due items go first.
+// So do older items with identical tags, which are released early to make way for it.
 pub fn Queue.request(edit self, is_wanted: fn(Item, [Text]) -> Bool) -> Size {
   turns = @backlog.turns_where(is_wanted)
   @backlog.request(turns)
@@ -293,7 +296,7 @@ fn Queue.best_permitted(self, now: Moment) -> List<Text>? {
   }
 
   @backlog.best_lane(
-    (tags, lane) => (@balance.cost(tags), lane.turn()),
+    (tags, lane) => (lane.request_rank(), @balance.cost(tags), lane.turn()),
     (tags, _) => @history.allows(tags, now, :all_rules),
   )
 }
@@ -308,7 +311,12 @@ fn Queue.best_relaxed(self, now: Moment) -> List<Text>? {
   }
 
   @backlog.best_lane(
-    (tags, lane) => (@history.breaches(tags, now).size, @balance.cost(tags), lane.turn()),
+    (tags, lane) => (
+      @history.breaches(tags, now).size,
+      lane.request_rank(),
+      @balance.cost(tags),
+      lane.turn(),
+    ),
     (tags, _) => @history.allows(tags, now, :hard_rules),
   )
 }

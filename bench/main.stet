@@ -50,6 +50,7 @@ fn time_upkeep(songs: Int, artists: Int) {
   Console.print("With {songs} songs by {artists} artists waiting:")
   var queue = filled_queue(songs, artists)
   _ = timed("waiting", () => queue.waiting().size)
+  _ = timed("request a third", () => queue.request((song, _) => song % 3 == 0))
   save = timed("save", () => queue.save())
   queue = timed("restore", () => Queue<Int>.restore(save))
   timed("set_policy", () => queue.set_policy(Policy { ..station_policy(), max_slip: 2000 }))

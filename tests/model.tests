@@ -106,6 +106,19 @@ fn Model.surplus(self, tag: Str, share: Int) -> Int {
   surplus
 }
 
+// The waiting items that have the same tags as this one, which is among them.
+fn Model.twins(self, item: Waiting) -> List<Waiting> {
+  @waiting.filter(other => other.tags == item.tags)
+}
+
+// The oldest requested item that can go. If they're all behind older twins, it's the first of those
+// that the oldest is behind.
+fn Model.choose_for_request(self, candidates: [Waiting]) -> Waiting? {
+  requests = candidates.filter(item => item.is_requested)
+  request = try (requests.first_where(item => @twins(item)[0].id == item.id) else requests.first())
+  @twins(request)[0]
+}
+
 fn Model.next(edit self, now: Moment, fallback: Fallback) -> Step<Int> {
   if @waiting.is_empty() { return :empty }
 
@@ -114,9 +127,11 @@ fn Model.next(edit self, now: Moment, fallback: Fallback) -> Step<Int> {
   reached = @limits_reached(0, time)
   surpluses = @shares.map(((tag, share)) => @surplus(tag, share))
   candidates = @not_held_back().filter(item => @may_go(reached, item, may_relax))
-  choice = candidates.first_where(item => @is_due(item)) else candidates.min_by(
-    item => (item.breaches(reached).size, @distance(surpluses, item), item.id)
-  )
+  fewest = candidates.map(item => item.breaches(reached).size).min()
+  mildest = candidates.filter(item => item.breaches(reached).size == fewest)
+  choice = candidates.first_where(item => @is_due(item))
+    else @choose_for_request(mildest)
+    else mildest.min_by(item => (@distance(surpluses, item), item.id))
 
   if choice is some(chosen) {
     breaches = chosen.breaches(reached)

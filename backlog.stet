@@ -30,10 +30,11 @@ pub fn Lane.turn(self) -> Size {
 
 // Where requests put this lane in the order of release, lowest first. A requested item at the front
 // of its lane can go at once. One that's further back can't overtake, so the items ahead of it are
-// cleared next. Either way, the older request comes first.
-pub fn Lane.request_rank(self) -> (Int, Int) {
-  turn = @oldest_request else return (2, 0)
-  (if turn == @turn() { 0 } else { 1 }, turn)
+// cleared next. Either way, the older request comes first. Every release compares this for every
+// lane, so it's one number and not a pair.
+pub fn Lane.request_rank(self) -> Int {
+  turn = @oldest_request else return Int.max_value()
+  if turn == @turn() { turn } else { Size.largest() + 1 + turn }
 }
 
 // Adds an entry at the back that has already been passed over this many times.

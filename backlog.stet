@@ -13,6 +13,9 @@ type Entry<Item: Owned> {
   is_requested: Bool = false,
 }
 
+// An item's turn, the item, and whether it's requested.
+pub type Ticket<Item: Owned> = (Size, Item, Bool)
+
 pub type Lane<Item: Owned> {
   entries: Deque<Entry<Item>>,
   // How many times the item at the front has been passed over by one that arrived after it.
@@ -20,6 +23,7 @@ pub type Lane<Item: Owned> {
   // The turn of the oldest item that's requested.
   oldest_request: Size? = none,
 }
+  claim is_oldest_request(@oldest_request, @entries.items())
 
 // The turn of the item at the front.
 pub fn Lane.turn(self) -> Size {
@@ -50,7 +54,7 @@ fn Lane.push(
   proved require @is_sound(released, arrivals) and passes == times_passed(turn, released)
   proved require turn < arrivals and every ticket in @tickets() { ticket.0 < turn }
   claim @is_sound(released, arrivals)
-  claim identical(@tickets(), (old self).tickets() + [(turn, old item)])
+  claim identical(@tickets(), (old self).tickets() + [(turn, old item, is_requested)])
 
   if edit @entries.last() is some(last) { last.extra_passes -= passes } else { @passes = passes }
   if is_requested and @oldest_request is none { @oldest_request = turn }
@@ -80,29 +84,36 @@ fn Lane.pass(edit self, turn: Size, released: ProofOnly<List<Size>>, arrivals: P
 fn Lane.pop(edit self, released: ProofOnly<List<Size>>, arrivals: ProofOnly<Size>) -> Entry<Item> {
   proved require @is_sound(released, arrivals)
   claim @is_sound(released, arrivals) and result.turn < arrivals
-  claim identical([(result.turn, result.item)] + @tickets(), (old self).tickets())
+  claim identical(
+    [(result.turn, result.item, result.is_requested)] + @tickets(),
+    (old self).tickets(),
+  )
 
   entry = @entries.pop_front() else panic("no lane is empty")
   @passes -= entry.extra_passes
-  if entry.is_requested { @oldest_request = @find_oldest_request() }
+  if entry.is_requested { @oldest_request = find_oldest_request(@entries) }
   entry
 }
 
-fn Lane.find_oldest_request(self) -> Size? {
-  for entry in @entries {
+fn find_oldest_request<Item: Owned>(entries: Deque<Entry<Item>>) -> Size? {
+  claim is_oldest_request(result, entries.items())
+
+  for at, entry in entries {
+    invariant every i in 0..at { not entries[i].is_requested }
+
     if entry.is_requested { return entry.turn }
   }
 
   none
 }
 
-// Removes the items with these turns, and returns each with its turn, from the front.
+// Removes the items with these turns, and returns their tickets, from the front.
 fn Lane.withdraw(
   edit self,
   turns: Set<Size>,
   released: ProofOnly<List<Size>>,
   arrivals: ProofOnly<Size>,
-) -> List<(Size, Item)> {
+) -> List<Ticket<Item>> {
   proved require @is_sound(released, arrivals)
 
   spec tickets = (old self).tickets()
@@ -111,7 +122,7 @@ fn Lane.withdraw(
   claim identical(result, tickets.filter(ticket => turns.has(ticket.0)))
   claim @entries.size + result.size == tickets.size
 
-  var kept = Lane<Item> { entries: Deque() }, withdrawn = List<(Size, Item)>()
+  var kept = Lane<Item> { entries: Deque() }, withdrawn = List<Ticket<Item>>()
   spec var done = 0
   while not @entries.is_empty() {
     invariant @is_sound(released, arrivals) and kept.is_sound(released, arrivals)
@@ -122,11 +133,11 @@ fn Lane.withdraw(
 
     passes = @passes
     Entry { item, turn, is_requested, .. } = @pop(released, arrivals)
-    prove identical(tickets[done], (turn, item))
+    prove identical(tickets[done], (turn, item, is_requested))
     prove every ticket in tickets[..done] { ticket.0 < turn }
     spec done += 1
     if turns.has(turn) {
-      withdrawn.push((turn, item))
+      withdrawn.push((turn, item, is_requested))
     } else {
       kept.push(item, turn, passes, is_requested, released, arrivals)
     }
@@ -137,15 +148,35 @@ fn Lane.withdraw(
 }
 
 // Requests the items with these turns, and returns how many there are.
-fn Lane.request(edit self, turns: Set<Size>) -> Size {
+fn Lane.request(
+  edit self,
+  turns: Set<Size>,
+  released: ProofOnly<List<Size>>,
+  arrivals: ProofOnly<Size>,
+) -> Size {
+  proved require @is_sound(released, arrivals)
+
+  spec tickets = (old self).tickets()
+  claim @is_sound(released, arrivals) and @entries.size == tickets.size
+  claim identical(@tickets(), with_requests(tickets, turns))
+  claim result == tickets.count(ticket => turns.has(ticket.0))
+
   var count: Size = 0
   for at in 0..@entries.size {
+    invariant count == tickets[..at].count(ticket => turns.has(ticket.0))
+    invariant @entries.size == tickets.size and every i, before in (old @entries).items() {
+      identical(@entries[i], Entry {
+        ..before,
+        is_requested: before.is_requested or (i < at and turns.has(before.turn)),
+      })
+    }
+
     if not turns.has(@entries[at].turn) { continue }
     @entries[at].is_requested = true
     count += 1
   }
 
-  @oldest_request = @find_oldest_request()
+  @oldest_request = find_oldest_request(@entries)
   count
 }
 
@@ -314,6 +345,8 @@ pub fn Backlog.pop(edit self, key: [Text]) -> Item {
     other.pass(entry.turn, @released, proof_only(@arrivals))
   }
 
+  prove has_no_new_turns(@lanes, old @lanes)
+  proof fewer_share_no_turns(@lanes, old @lanes)
   @released = proof_only(@released + [entry.turn])
   @size -= 1
   take entry.item
@@ -345,14 +378,14 @@ pub fn Backlog.turns_where(self, test: fn(Item, [Text]) -> Bool) -> Set<Size> {
   turns
 }
 
-// Removes the items with these turns, and returns each with its turn, in order of arrival.
-pub fn Backlog.withdraw(edit self, turns: Set<Size>) -> List<(Size, Item)> {
+// Removes the items with these turns, and returns their tickets, in order of arrival.
+pub fn Backlog.withdraw(edit self, turns: Set<Size>) -> List<Ticket<Item>> {
   claim @has_withdrawn(old self, turns)
   claim has_no_new_turns(@lanes, old @lanes)
   claim result.size == old @size - @size
   claim (old self).lists_all_of(result, turns)
 
-  var withdrawn = List<(Size, Item)>()
+  var withdrawn = List<Ticket<Item>>()
   for _, edit lane in @lanes {
     invariant every key: List<Text> {
       @lanes.has(key) == (old @lanes).has(key)
@@ -389,14 +422,46 @@ pub fn Backlog.withdraw(edit self, turns: Set<Size>) -> List<(Size, Item)> {
   prove has_no_new_turns(@lanes, old @lanes)
   proof fewer_share_no_turns(@lanes, old @lanes)
   @size -= withdrawn.size
-  withdrawn.sort_by_int(((turn, _)) => turn)
+  withdrawn.sort_by_int(((turn, _, _)) => turn)
   withdrawn
 }
 
 // Requests the items with these turns, and returns how many there are.
 pub fn Backlog.request(edit self, turns: Set<Size>) -> Size {
+  claim @has_requested(old self, turns)
+  claim has_no_new_turns(@lanes, old @lanes)
+  claim result == (old self).count_of(turns)
+
   var count: Size = 0
-  for _, edit lane in @lanes { count += lane.request(turns) }
+  for at in 0..@lanes.size {
+    invariant @lanes.keys() == (old @lanes).keys()
+    invariant every i in 0..@lanes.size {
+      before = (old @lanes).value_at(i)
+      after = @lanes.value_at(i)
+      after.is_sound(@released, @arrivals)
+        and if i < at {
+          identical(after.tickets(), with_requests(before.tickets(), turns))
+        } else {
+          identical(after, before)
+        }
+    }
+
+    invariant @lanes.map((_, each) => each.entries.size).sum() == @size
+    invariant count == (old @lanes).entry_list()[..at]
+      .sum(each => each.value.tickets().count(ticket => turns.has(ticket.0)))
+
+    count += @lanes.value_at(at).request(turns, @released, proof_only(@arrivals))
+  }
+
+  prove every key: List<Text> {
+    @lanes.has(key) == (old @lanes).has(key)
+      and if @lanes.get(key) is some(after) {
+        identical(after.tickets(), with_requests((old @lanes)[key].tickets(), turns))
+      }
+  }
+
+  prove has_no_new_turns(@lanes, old @lanes)
+  proof fewer_share_no_turns(@lanes, old @lanes)
   count
 }
 
@@ -462,27 +527,27 @@ fn lane_key(tags: [Text]) -> List<Text> {
 
 // The claims above are written in terms of these definitions, which are never compiled.
 
-// The turn and the item of each entry, from the front.
-pub spec fn Lane.tickets(self) -> [(Size, Item)] {
-  @entries.items().map(entry => (entry.turn, entry.item))
+// The ticket of each entry, from the front.
+pub spec fn Lane.tickets(self) -> [Ticket<Item>] {
+  @entries.items().map(entry => (entry.turn, entry.item, entry.is_requested))
 }
 
-pub spec fn Backlog.tickets(self, key: [Text]) -> [(Size, Item)] {
+pub spec fn Backlog.tickets(self, key: [Text]) -> [Ticket<Item>] {
   if @lanes.get(key) is some(lane) { lane.tickets() } else { [] }
 }
 
-// The item is at the back of the lane for its tags, and every other item is where it was.
+// The item is at the back of the lane for its tags, unrequested, and every other item is as it was.
 pub spec fn Backlog.has_pushed(self, before: Backlog<Item>, tags: [Text], item: Item) -> Bool {
   @arrivals == before.arrivals + 1 and @released == before.released and every key: List<Text> {
     if is_lane_key(key) and have_same_tags(key, tags) {
-      identical(@tickets(key), before.tickets(key) + [(before.arrivals, item)])
+      identical(@tickets(key), before.tickets(key) + [(before.arrivals, item, false)])
     } else {
       identical(@tickets(key), before.tickets(key))
     }
   }
 }
 
-// The item has left the front of this lane, and every other item is where it was.
+// The item has left the front of this lane, and every other item is as it was.
 pub spec fn Backlog.has_popped(self, before: Backlog<Item>, key: [Text], item: Item) -> Bool {
   tickets = before.tickets(key)
   tickets.size > 0
@@ -509,8 +574,46 @@ pub spec fn Backlog.has_withdrawn(self, before: Backlog<Item>, turns: Set<Size>)
   }
 }
 
+// The items with these turns are now requested, and nothing else about any item has changed.
+pub spec fn Backlog.has_requested(self, before: Backlog<Item>, turns: Set<Size>) -> Bool {
+  @arrivals == before.arrivals and @released == before.released and every key: List<Text> {
+    identical(@tickets(key), with_requests(before.tickets(key), turns))
+  }
+}
+
+spec fn with_requests<Item: Owned>(tickets: [Ticket<Item>], turns: Set<Size>) -> [Ticket<Item>] {
+  tickets.map(((turn, item, is_requested)) => (turn, item, is_requested or turns.has(turn)))
+}
+
+// How many waiting items have one of these turns.
+pub spec fn Backlog.count_of(self, turns: Set<Size>) -> Int {
+  @lanes.entry_list().sum(each => each.value.tickets().count(ticket => turns.has(ticket.0)))
+}
+
+pub spec fn Lane.has_request(self) -> Bool {
+  any ticket in @tickets() { ticket.2 }
+}
+
+// Whether releasing this lane's front item is fair to each request in the other lane. One at the
+// front gives way only to an older request that goes at once. One that's further back gives way to
+// any request that goes at once, or to clearing the way for an older one.
+pub spec fn Lane.respects_requests_in(self, other: Lane<Item>) -> Bool {
+  every other_at, request in other.tickets() {
+    if request.2 {
+      any at, own in @tickets() {
+        own.2
+          and if other_at == 0 {
+            at == 0 and own.0 <= request.0
+          } else {
+            at == 0 or own.0 <= request.0
+          }
+      }
+    }
+  }
+}
+
 // The list is in order of arrival, and has every item with one of these turns.
-pub spec fn Backlog.lists_all_of(self, list: [(Size, Item)], turns: Set<Size>) -> Bool {
+pub spec fn Backlog.lists_all_of(self, list: [Ticket<Item>], turns: Set<Size>) -> Bool {
   (every j in 0..list.size {
     every i in 0..j { list[i].0 <= list[j].0 }
   })
@@ -535,15 +638,18 @@ pub spec fn has_no_new_turns<Item: Owned>(
   }
 }
 
-// An item with this turn is waiting, and has the tags and the passes that are listed for it.
+// An item with this turn is waiting, and has the tags, passes and request that are listed for it.
 pub spec fn Backlog.is_waiting(self, turn: Int, listed: Waiting<Item>) -> Bool {
   any ticket in @tickets(listed.tags) {
     ticket.0 == turn and listed.describes(listed.tags, ticket, @released)
   }
 }
 
-spec fn Waiting.describes(self, tags: [Text], ticket: (Size, Item), released: [Size]) -> Bool {
-  identical<Item>(@item, ticket.1) and @tags == tags and @passes == times_passed(ticket.0, released)
+spec fn Waiting.describes(self, tags: [Text], ticket: Ticket<Item>, released: [Size]) -> Bool {
+  identical<Item>(@item, ticket.1)
+    and @tags == tags
+    and @passes == times_passed(ticket.0, released)
+    and @is_requested == ticket.2
 }
 
 // How many items that arrived after this turn have been released.

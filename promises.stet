@@ -240,14 +240,48 @@ spec fn Queue.suits_mix_as_well(
   distance < other_distance or (distance == other_distance and turn <= other_turn)
 }
 
-// Unless it's overdue, the item that goes suits the mix as well as any that's permitted.
+// Whether one item has as good a claim to go as another. Requests come first, and the mix only
+// gives way for an item that's requested, or is ahead of one in its lane.
+spec fn Queue.ranks_as_well(
+  self,
+  tags: [Text],
+  turn: Int,
+  other_tags: [Text],
+  other_turn: Int,
+) -> Bool {
+  @backlog.lanes.get(tags) is some(lane)
+    and @backlog.lanes.get(other_tags) is some(other)
+    and lane.respects_requests_in(other)
+    and (lane.has_request() or @suits_mix_as_well(tags, turn, other_tags, other_turn))
+}
+
+// The harm to a request is that it's left waiting when it could go. That only happens for the sake
+// of an item that's overdue, or an older one that's requested too.
+spec fn Queue.serves_requests(self, before: Queue<Item>, now: Moment, step: Step<Item>) -> Bool {
+  every tags, lane in before.backlog.lanes {
+    if before.is_next_requested(tags)
+        and before.all_rules_allow(tags, now)
+        and not before.is_held_back(lane.turn()) {
+      step.has_item()
+        and (before.is_overdue(@last_tags(), @last_turn())
+          or (before.is_next_requested(@last_tags()) and @last_turn() <= lane.turn()))
+    }
+  }
+}
+
+// Whether the oldest item with exactly these tags is requested.
+spec fn Queue.is_next_requested(self, tags: [Text]) -> Bool {
+  @backlog.tickets(tags).first() is some((_, _, is_requested)) and is_requested
+}
+
+// Unless it's overdue, the item that goes ranks as well as any that's permitted.
 spec fn Queue.levels_mix(self, before: Queue<Item>, now: Moment, step: Step<Item>) -> Bool {
   every tags, lane in before.backlog.lanes {
     every ticket in lane.tickets() {
       if before.all_rules_allow(tags, now) and not before.is_held_back(ticket.0) {
         step.has_item()
           and (before.is_overdue(@last_tags(), @last_turn())
-            or before.suits_mix_as_well(@last_tags(), @last_turn(), tags, ticket.0))
+            or before.ranks_as_well(@last_tags(), @last_turn(), tags, ticket.0))
       }
     }
   }
@@ -270,7 +304,7 @@ spec fn Queue.can_release(self, now: Moment, fallback: Fallback) -> Bool {
   }
 }
 
-// Whether one item has fewer breaches than another, or else as many and suits the mix as well.
+// Whether one item has fewer breaches than another, or else as many and ranks as well.
 spec fn Queue.relaxes_as_little(
   self,
   tags: [Text],
@@ -282,7 +316,7 @@ spec fn Queue.relaxes_as_little(
   count = @breach_count(tags, now)
   other_count = @breach_count(other_tags, now)
   count < other_count
-    or (count == other_count and @suits_mix_as_well(tags, turn, other_tags, other_turn))
+    or (count == other_count and @ranks_as_well(tags, turn, other_tags, other_turn))
 }
 
 // Unless an item is overdue, it only breaks a soft rule if the fallback relaxes, and no item that

@@ -5,7 +5,7 @@ pub module
 part laws, promises, saving, proofs/spacing
 
 import bytes { Anywhere, Bytes }
-import ./backlog { Backlog, SavedBacklog, has_no_new_turns, times_passed }
+import ./backlog { Backlog, SavedBacklog, has_no_new_turns, ranks_follow_requests, times_passed }
 import ./envelope
 import ./history { History, SavedRelease }
 import ./mix { Balance }
@@ -154,7 +154,7 @@ pub fn Queue.withdraw(edit self, is_unwanted: fn(Item, [Text]) -> Bool) -> List<
   claim any chosen: Set<Size> {
     (old @backlog).selects(chosen, is_unwanted)
       and @backlog.has_withdrawn(old @backlog, chosen)
-      and any tickets: List<(Size, Item)> {
+      and any tickets: List<backlog.Ticket<Item>> {
         (old @backlog).lists_all_of(tickets, chosen)
           and identical(result, tickets.map(ticket => ticket.1))
       }
@@ -163,10 +163,10 @@ pub fn Queue.withdraw(edit self, is_unwanted: fn(Item, [Text]) -> Bool) -> List<
   // The test is done with before anything changes, so the queue's claims hold whatever it does.
   turns = @backlog.turns_where(is_unwanted)
   withdrawn = @backlog.withdraw(turns)
-  proof withdrawal_keeps_limits(old self, @backlog)
+  proof passing_nothing_keeps_limits(old self, @backlog)
   spec all = withdrawn
   var items = List<Item>()
-  for at, (_, item) in take withdrawn {
+  for at, (_, item, _) in take withdrawn {
     invariant identical(items, all[..at].map(ticket => ticket.1))
 
     items.push(item)
@@ -182,8 +182,17 @@ pub fn Queue.withdraw(edit self, is_unwanted: fn(Item, [Text]) -> Bool) -> List<
 // A requested item goes as soon as every rule allows, whatever the mix, though due items go first.
 // So do older items with identical tags, which are released early to make way for it.
 pub fn Queue.request(edit self, is_wanted: fn(Item, [Text]) -> Bool) -> Size {
+  claim identical(self, Queue { ..old self, backlog: @backlog })
+  claim any chosen: Set<Size> {
+    (old @backlog).selects(chosen, is_wanted)
+      and @backlog.has_requested(old @backlog, chosen)
+      and result == (old @backlog).count_of(chosen)
+  }
+
   turns = @backlog.turns_where(is_wanted)
-  @backlog.request(turns)
+  count = @backlog.request(turns)
+  proof passing_nothing_keeps_limits(old self, @backlog)
+  count
 }
 
 // Releases the next item, or says what to do instead. An item or a spacer counts as released at
@@ -196,6 +205,7 @@ pub fn Queue.next(edit self, now: Moment, fallback: Fallback = :relax) -> Step<I
   claim (old self).reports_breaches(@last_tags(), now, result)
   claim @serves_overdue(old self, now, result)
   claim @avoids_fallback(old self, now, result)
+  claim @serves_requests(old self, now, result)
   claim @levels_mix(old self, now, result)
   claim result.has_item() == (old self).can_release(now, fallback)
   claim @relaxes_least(old self, now, fallback, result)
@@ -291,10 +301,11 @@ fn Queue.best_permitted(self, now: Moment) -> List<Text>? {
 
   claim every tags, lane in @backlog.lanes {
     if result is some(chosen) and @all_rules_allow(tags, now) {
-      @suits_mix_as_well(chosen, @backlog.lanes[chosen].turn(), tags, lane.turn())
+      @ranks_as_well(chosen, @backlog.lanes[chosen].turn(), tags, lane.turn())
     }
   }
 
+  proof ranks_follow_requests(@backlog)
   @backlog.best_lane(
     (tags, lane) => (lane.request_rank(), @balance.cost(tags), lane.turn()),
     (tags, _) => @history.allows(tags, now, :all_rules),
@@ -310,6 +321,7 @@ fn Queue.best_relaxed(self, now: Moment) -> List<Text>? {
     }
   }
 
+  proof ranks_follow_requests(@backlog)
   @backlog.best_lane(
     (tags, lane) => (
       @history.breaches(tags, now).size,

@@ -1,4 +1,4 @@
-// Why each lane's count of passes is right.
+// Why each lane's count of passes, and its rank for requests, are right.
 
 part of backlog
 
@@ -17,6 +17,25 @@ spec fn Lane.is_sound(self, released: [Size], arrivals: Int) -> Bool {
 
 spec fn Lane.passes_at(self, at: Int, released: [Size]) -> Int {
   if 0 <= at < @entries.size { times_passed(@entries.items()[at].turn, released) } else { 0 }
+}
+
+spec fn is_oldest_request<Item: Owned>(oldest: Size?, entries: [Entry<Item>]) -> Bool {
+  turn = oldest else return every entry in entries { not entry.is_requested }
+  any at, entry in entries {
+    entry.turn == turn and entry.is_requested and every i in 0..at { not entries[i].is_requested }
+  }
+}
+
+pub proof fn ranks_follow_requests<Item: Owned>(backlog: Backlog<Item>) {
+  claim every _, lane in backlog.lanes {
+    lane.has_request() == (lane.request_rank() < Int.max_value())
+  }
+
+  claim every _, lane in backlog.lanes {
+    every _, other in backlog.lanes {
+      if lane.request_rank() <= other.request_rank() { lane.respects_requests_in(other) }
+    }
+  }
 }
 
 spec fn share_no_turns<Item: Owned>(lanes: Map<List<Text>, Lane<Item>>) -> Bool {

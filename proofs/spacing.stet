@@ -167,7 +167,7 @@ proof fn pop_keeps_slip_limit<Item: Owned>(
   }
 }
 
-proof fn withdrawal_keeps_limits<Item: Owned>(queue: Queue<Item>, after: Backlog<Item>) {
+proof fn passing_nothing_keeps_limits<Item: Owned>(queue: Queue<Item>, after: Backlog<Item>) {
   require has_no_new_turns(after.lanes, queue.backlog.lanes),
     after.released == queue.backlog.released
   claim keeps_maximums(after, queue.policy, queue.outset)

@@ -98,9 +98,7 @@ fn Lane.pop(edit self, released: ProofOnly<List<Size>>, arrivals: ProofOnly<Size
 fn find_oldest_request<Item: Owned>(entries: Deque<Entry<Item>>) -> Size? {
   claim is_oldest_request(result, entries.items())
 
-  for at, entry in entries {
-    invariant every i in 0..at { not entries[i].is_requested }
-
+  for entry in entries {
     if entry.is_requested { return entry.turn }
   }
 

@@ -29,7 +29,7 @@
 9. Nothing but a release changes how often an item has been passed.
 10. A restored queue answers every series of calls exactly as the one that was saved would have.
 11. Making a request releases nothing, and changes no item's tags, place or passes. A request lasts until
-    its item is released or withdrawn, and affects no answer after that but through what was released.
+    its item is released or withdrawn.
 
 ## Other rules
 - An item is passed over each time that one which arrived after it is released first. Older items and

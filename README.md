@@ -4,7 +4,8 @@ A release queue, written in Stet, that keeps similar items apart. You tag each i
 rules and a target mix. The queue hands out the permitted item that keeps the mix closest to target,
 and can [limit how far an item slips](#how-far-an-item-can-slip) from its turn. It suits playlists,
 assembly lines and campaigns. A queue can be [saved](#save-and-restore), given a
-[new policy](#change-the-policy) and have [items withdrawn](#list-and-withdraw).
+[new policy](#change-the-policy) and have items [withdrawn](#list-and-withdraw) or
+[requested](#requests).
 
 Add it to a program with `stet add PATH/TO/THIS/FOLDER local/spacing`.
 
@@ -78,8 +79,10 @@ can't be negative, or the program panics. So check numbers from outside with `Co
 default), `:spacer`, `:relax_or_spacer` or `:wait`, and can differ from call to call.
 
 1. The oldest due item that the hard rules allow, even if it breaks soft ones.
-2. Of the items that all the rules allow, the one that leaves the mix closest to target.
-3. If the fallback relaxes, the item with the fewest breaches of soft rules, and none of hard ones.
+2. Of the items that all the rules allow, the one that a [request](#requests) calls for, or else the one
+   that leaves the mix closest to target.
+3. If the fallback relaxes, the item with the fewest breaches of soft rules, and none of hard ones. A tie
+   is settled as in 2.
 4. If the fallback has spacers, and spacers alone would free an item, `:spacer`.
 5. `:wait(until)`, with the first time at which one of the above is possible. Ask again sooner if you
    push or withdraw an item, or change the policy.
@@ -141,14 +144,16 @@ Each run plays one song: Neon, then Sugar, and Glass once an hour has passed sin
   type. The checksum is against accidents, and won't stop a forger.
 - `save` only fails, with `TooDeep`, if your type contains itself and an item nests too deeply for
   Stet's bytes, which allow 256 levels.
-- A save holds the waiting items, the mix's balance and the releases that a rule still counts. It
-  doesn't grow with the older ones.
+- A save holds the waiting items and their requests, the mix's balance and the releases that a rule
+  still counts. It doesn't grow with the older ones.
+- A save from before there were requests opens with nothing requested. That version of the package
+  can't read a newer save that has items waiting.
 
 ## Change the policy
 `queue.set_policy(policy)` can be called at any time. Giving a queue the policy that it has changes no
 answer.
 
-- **Waiting items** keep their order and their passes, and are due by the new maximums. One that's
+- **Waiting items** keep their order, passes and requests, and are due by the new maximums. One that's
   already beyond the new `max_slip` counts as at that limit, and isn't passed again.
 - **Earlier releases** carry over tag by tag. One carries over for a tag exactly if an old rule about
   that tag, hard or soft, would count it against a next release at the time of the last one, item or
@@ -174,13 +179,41 @@ Both give the items in arrival order, and show an item's tags sorted, with no re
 release. It passes nothing, fills no place, and counts toward no rule or mix. Withdrawing an item at
 `max_slip` frees what it alone held back.
 
+## Requests
+```stet
+count = queue.request((song, _tags) => song == "Sugar")
+for each in queue.waiting() {
+  if each.is_requested { Console.print("Coming up: {each.item}") }
+}
+```
+
+Put that before the loop in the first example, and it plays Sugar, Blue Hour, Neon and Glass.
+
+`request` asks your test once about each waiting item, in arrival order, and returns how many met it,
+counting any that were already requested. It releases nothing, and changes no item's tags, place or
+passes. Requesting an item twice is the same as once, and items that arrive later aren't covered. A
+request lasts until its item is released or withdrawn, through saves and new policies.
+
+- **A requested item goes as soon as it can, whatever the mix.** Of several that can go, the oldest goes
+  first. Like any release, it passes the older items, and counts toward the rules and the mix.
+- **It's no reason to break a rule,** even a soft one. While a rule holds it back, others go on. If the
+  fallback has to relax, the fewest breaches come first, then a request, and then the mix.
+- **Due items still go first,** and it doesn't pass an item at `max_slip`. So set a maximum if a stream
+  of requests mustn't keep other items waiting.
+- **It doesn't overtake older items with identical tags. They go early to make way for it,** whatever
+  the mix, though they aren't listed as requested. Any requested item that can go at once comes before
+  that, and then the oldest request is cleared first. Push `b`, `a`, `a`, `a` and request the last, and
+  all three `a` go before `b`. To let an item go alone, push it with a tag of its own, which
+  [costs time](#speed).
+
 ## Speed
 Each call of `next` looks at every different tag set that's waiting, so don't give each item a tag that
 no rule needs. In bench/main.stet, a release takes about 1 µs with a million items in 10 sets, 30 µs
 with 1,000 sets, and 150 µs when each of 20,000 items has its own. `max_slip` adds up to a fifth.
 
-With a million numbers waiting in 10 sets, `save`, `restore`, `waiting` and `withdraw` each take under
-0.2 s. They visit every item, so withdraw many in one call. `set_policy` visits none.
+With a million numbers waiting in 10 sets, `save`, `restore`, `waiting`, `withdraw` and `request` each
+take about 0.2 s or less. They visit every item, so withdraw or request many in one call. `set_policy`
+visits none.
 
 - **Push a large campaign in batches** if each recipient has a tag. All at once, 10,000 take about 1 s
   and 40,000 take 35 s. A hundred at a time, a million take 2 s, but the mix and the rules then only
@@ -263,22 +296,30 @@ all that the saved queue knew is only tested.
 - No release writes off any of what a kind is owed while it goes unserved. Just after it's served, it's
   owed at most `max_catch_up` items, if that's set.
 
-**New policies, lists, withdrawals and saves**
-- A new policy leaves the waiting items, their order and their passes alone. Earlier releases and the
-  mix carry over exactly [as described above](#change-the-policy).
-- `waiting` gives every waiting item once, in arrival order, with its tags and its true passes.
+**New policies, lists, withdrawals, requests and saves**
+- A new policy leaves the waiting items and their order, passes and requests alone. Earlier releases and
+  the mix carry over exactly [as described above](#change-the-policy).
+- `waiting` gives every waiting item once, in arrival order, with its tags, its true passes and whether
+  it's requested.
 - `withdraw` removes exactly the items that meet your test, if that has no effects, and returns them in
   arrival order. It changes nothing else, not even the other items' passes.
+- `request` marks exactly the items that meet your test, if that has no effects, and returns how many
+  there are. It changes nothing else. An item arrives unrequested, and no push, release or withdrawal
+  changes another item's request.
 - A save that's cut short, or has any one byte changed, is refused. envelope.stet states that.
 
 **Which item goes**
 - If the hard rules allow an item that's due, then it goes next, or an older one that's due does.
+- Otherwise, if a permitted item is requested and is the oldest with its tags, the oldest such goes.
+- Otherwise, if the rules permit a requested item that's behind others with identical tags, the first
+  one ahead of the oldest such goes.
 - Otherwise, if any item is permitted, the one that leaves the mix closest to target goes, and the
   oldest if there's a tie. With `max_catch_up`, that's going by what hasn't been written off.
 - Otherwise an item goes only if the fallback relaxes, and then one does if the hard rules allow any.
-  It's the one with the fewest breaches, then the best for the mix, then the oldest.
-- Items with identical tags are released in the order that they arrived. An item waits until it's
-  released or withdrawn, and none is lost or repeated.
+  It's the one with the fewest breaches, then the one that requests call for as above, then the best
+  for the mix, then the oldest.
+- Items with identical tags are released in the order that they arrived, requested or not. An item waits
+  until it's released or withdrawn, and none is lost or repeated.
 - `Mix.new` accepts exactly the lists with no share out of range and no tag twice, and keeps their
   shares. `size` is the number of items that are waiting.
 
@@ -304,8 +345,9 @@ all that the saved queue knew is only tested.
 ## What's only tested
 - That calls return, and don't panic. Indexes, overflow and the ranges of a policy's numbers are
   checked at run time.
-- That a save can be restored, that the restored queue answers as the saved one would have, and that a
-  save doesn't grow with old releases.
+- That a save can be restored, that the restored queue answers as the saved one would have, requests
+  included, and that a save doesn't grow with old releases.
+- That a save from before there were requests opens, with nothing requested.
 - That other bytes with the right checksum are refused, unless they describe a working queue.
 - That giving a queue the policy that it has changes no answer.
 - That the mix is met exactly in each round, if it's all that the policy sets, its shares add up,
@@ -319,5 +361,5 @@ all that the saved queue knew is only tested.
 tests/model.tests also compares every answer with a slow model, on random policies of three sizes:
 small ones with many ties; large ones with 15 tags, limits up to 40, windows up to 300 releases and
 times to the microsecond; and ones at the ends of each range. Some runs are interrupted by
-withdrawals, new policies and restores, and the model isn't told of the restores. Speed is only measured
-by hand.
+requests, withdrawals, new policies and restores, and the model isn't told of the restores. Speed is only
+measured by hand.

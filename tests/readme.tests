@@ -1,7 +1,7 @@
 import bytes { Bytes }
 import spacing { Mix, Policy, Queue, Rule, Step }
 
-test "the example in README.md plays what it says" {
+fn first_example() -> Queue<Text> {
   var queue = Queue<Text>.new(Policy {
     rules: [Rule.gap(1h, :prefix("artist:")), Rule.at_most(2, :tag("slow"), in_any: 5).soft()],
     mix: Mix.new(3, [("pop", 2), ("jazz", 1)]),
@@ -13,12 +13,24 @@ test "the example in README.md plays what it says" {
   queue.push("Glass", ["artist:Ada", "pop", "slow"])
   queue.push("Sugar", ["artist:Bix", "pop"])
   queue.push("Blue Hour", ["artist:Cole", "jazz", "slow"])
+  queue
+}
 
+test "the example in README.md plays what it says" {
+  var queue = first_example()
   start = Moment.epoch()
   for song in ["Neon", "Blue Hour", "Sugar"] { expect queue.next(start) == :item(song) }
   expect queue.next(start) == :wait(start + 1h)
   expect queue.next(start + 1h) == :item("Glass")
   expect queue.next(start + 1h) == :empty
+}
+
+test "the example of a request in README.md plays what it says" {
+  var queue = first_example()
+  expect queue.request((song, _tags) => song == "Sugar") == 1
+  start = Moment.epoch()
+  for song in ["Sugar", "Blue Hour", "Neon"] { expect queue.next(start) == :item(song) }
+  expect queue.next(start + 1h) == :item("Glass")
 }
 
 data Song { title: Text }

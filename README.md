@@ -272,8 +272,8 @@ This is one run of 1,000 cars, with five hard-limited options, 30 cars waiting a
 ## What's proved
 These hold for every policy and every series of calls that return. promises.stet and laws.stet state
 them, mix.stet has the distance from a target mix and what's written off, and releases.stet has which
-releases carry over. A restored queue keeps them too, going by what was read from its save. That this is
-all that the saved queue knew is only tested.
+releases carry over. A restored queue keeps them too, from the state that it starts in. That it starts
+with the saved queue's policy, items, passes, requests, earlier releases and mix is only tested.
 
 **Rules**
 - No release leaves a window, of releases or of time, with more of one of its tags than a hard rule of
@@ -290,9 +290,9 @@ all that the saved queue knew is only tested.
 - An item that no hard spacing rule is about is never passed over once it has reached its maximum.
 
 **Catching up**
-- In a new queue every tag is level. An item's release moves each tag's shortfall or excess by exactly
-  what its share and `max_catch_up` say, and leaves alone the balance that was carried over. A spacer
-  moves none.
+- In a new queue no tag is ahead of its share or behind it. An item's release moves each tag's shortfall
+  or excess by exactly what its share and `max_catch_up` say, even one that carried over from an earlier
+  policy or a save. A spacer moves none.
 - No release writes off any of what a kind is owed while it goes unserved. Just after it's served, it's
   owed at most `max_catch_up` items, if that's set.
 
@@ -301,18 +301,19 @@ all that the saved queue knew is only tested.
   the mix carry over exactly [as described above](#change-the-policy).
 - `waiting` gives every waiting item once, in arrival order, with its tags, its true passes and whether
   it's requested.
-- `withdraw` removes exactly the items that meet your test, if that has no effects, and returns them in
-  arrival order. It changes nothing else, not even the other items' passes.
-- `request` marks exactly the items that meet your test, if that has no effects, and returns how many
-  there are. It changes nothing else. An item arrives unrequested, and no push, release or withdrawal
-  changes another item's request.
+- `withdraw` removes exactly the items that meet your test, and returns them in arrival order. It changes
+  nothing else, not even the other items' passes.
+- `request` marks exactly the items that meet your test, and returns how many there are. It changes
+  nothing else. An item arrives unrequested, and no push, release or withdrawal changes another item's
+  request.
 - A save that's cut short, or has any one byte changed, is refused. envelope.stet states that.
 
-**Which item goes**
+**Which item goes.** An item is *permitted* if every rule allows it, hard or soft.
 - If the hard rules allow an item that's due, then it goes next, or an older one that's due does.
-- Otherwise, if a permitted item is requested and is the oldest with its tags, the oldest such goes.
-- Otherwise, if the rules permit a requested item that's behind others with identical tags, the first
-  one ahead of the oldest such goes.
+- Otherwise the oldest requested item goes that's permitted and has no item with identical tags ahead
+  of it.
+- Otherwise, if any requested item is permitted, the queue makes way for the oldest of those. The first
+  item with tags identical to that one's goes.
 - Otherwise, if any item is permitted, the one that leaves the mix closest to target goes, and the
   oldest if there's a tie. With `max_catch_up`, that's going by what hasn't been written off.
 - Otherwise an item goes only if the fallback relaxes, and then one does if the hard rules allow any.
@@ -324,8 +325,8 @@ all that the saved queue knew is only tested.
   shares. `size` is the number of items that are waiting.
 
 **When none goes**
-- There's a spacer exactly when the fallback has them, and some item is held back only by windows of
-  releases. A run of spacers is always shorter than the longest such window.
+- There's a spacer exactly when the fallback has them, and spacers alone would free an item. A run of
+  spacers is always shorter than the longest `in_any` in a rule.
 - A wait ends at the first microsecond when an item or a spacer can go. That's never longer after the
   last release than the longest period in a rule.
 - The answer is `:blocked` only if there's no such time, and `:empty` exactly when nothing is waiting.
@@ -339,8 +340,8 @@ all that the saved queue knew is only tested.
 - Items are chosen one release at a time. That doesn't say that
   [the target is met](#where-the-mix-falls-short), or that the whole order is the best there is. With
   at most 1 `a` in any 2, a queue of `b a a` blocks after `b a`, though `a b a` would have fitted.
-- They're checked for queues of Int, and of the demo's songs. The queue only looks inside an item to
-  save it.
+- Which items `withdraw` and `request` pick is proved for a test that only looks, and has no effects.
+- The proofs here are for queues of Int. The queue only looks inside an item to save it.
 
 ## What's only tested
 - That calls return, and don't panic. Indexes, overflow and the ranges of a policy's numbers are
@@ -350,6 +351,7 @@ all that the saved queue knew is only tested.
 - That a save from before there were requests opens, with nothing requested.
 - That other bytes with the right checksum are refused, unless they describe a working queue.
 - That giving a queue the policy that it has changes no answer.
+- That `withdraw` and `request` ask your test once about each item, in arrival order.
 - That the mix is met exactly in each round, if it's all that the policy sets, its shares add up,
   each item has one kind and there's plenty of each.
 - That with `max_catch_up`, kinds that have shares and compete under one rule all keep being served.

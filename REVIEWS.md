@@ -69,3 +69,67 @@ README.md or NOTES.md names each of these, so they aren't bugs. I saw each one, 
 - Times, changing one thing at once: a million items with none, few or all requested (about 1 s each), saving a
   million counted releases (0.6 s), 100,000 tags on an item, and releases after a burst of a million tags or
   the withdrawal of a million tag sets, which were as fast as ever.
+
+## 2027-01-08, a second review, at fc4c8fd
+The bug above is still there: `stet release` of README.md's example of saving fails at `Queue.push<Song>`.
+
+### Bug: setting the policy between batches makes a campaign take minutes
+**Input.** This releases a million recipients a hundred at a time, as README.md advises, and sets the policy
+before each batch, as a program that rereads its settings would. Build it with `stet build`.
+
+```stet
+import local/spacing { Policy, Queue, Rule }
+
+fn main() {
+  policy = Policy { rules: [Rule.gap(24h, :prefix("to:"))] }
+  var queue = Queue<Int>.new(policy)
+  for batch in 0..10_000 {
+    queue.set_policy(policy)
+    for i in 0..100 { queue.push(i, ["to:{batch * 100 + i}"]) }
+    while queue.next(Moment.epoch() + batch * 1s) is :item(_) {}
+  }
+}
+```
+
+**The right answer** is a few seconds. README.md gives 2 s for such a campaign. It says that `set_policy` can
+be called at any time, and all that it says of the cost is that it visits no items. No rule changes here, and
+no more than 100 tag sets ever wait.
+
+**What it did.** It took 81 s, against 1.3 s without the `set_policy` line. With `max_passes` changed between 10
+and 11 at each batch, it took 121 s. The time grows with the square of the campaign: with a call before every
+release, 10,000 recipients took 0.8 s, 20,000 took 3.3 s and 40,000 took 15 s. A call averaged about 10 ms in the
+large runs, so a program that seldom sets its policy won't notice.
+
+### For the owner to decide
+These add to the list above. I saw each one, and no document rules it out.
+
+1. **`max_passes` can bunch items that would otherwise alternate.** Take a mix of 1 `a` and 1 `b` in 2 and a
+   soft limit of 1 in any 2 on each, and push 100 `a` and then 100 `b`. With a maximum too high to reach, they
+   alternate with no breach. With `max_passes: 10`, every `a` falls due at once: after ten pairs come 90 `a` and
+   then 90 `b`, with 178 breaches. SPEC.md calls for it, but README.md's first example has that maximum, and
+   gives no warning about sorted input.
+2. **Two runs of README.md's example of saving, started together, both play Neon.** That happened three times
+   out of three. Nothing says that only one process may use a save at a time, so a campaign that copies the
+   example could send twice, despite a hard gap.
+3. **Batches don't keep a campaign fast if recipients repeat.** In the program above, remove `set_policy` and end
+   the tag with `i % 99`, so that 1 in 100 is a repeat. It took 531 s. The repeats wait out their gap, so up to
+   10,000 tag sets pile up, though each batch has only a hundred.
+4. **A request can wait behind any number of others, with no hard rule.** With an empty policy, push two `a` and
+   500 `b`, and request all but the first. The oldest requested item goes last of all. With soft limits of 1 in
+   any 2 on `a` and on `b`, and an `a` just released, a requested `a+b` is passed by all of 500 unrequested
+   items that alternate `b` and `a`.
+
+### What else I tried, and found right
+- A new model in Python, with exact fractions, against a caller built natively and as JavaScript. All 260,000
+  answers and lists agreed. The runs had requests, withdrawals, new policies, restores, copies of the queue,
+  a clock that's set back, wholes of up to 6 × 10^18, overlapping and empty prefixes, and empty, accented and emoji tags.
+- The ticket's rule that nothing changes without requests: this version, 048c484 and that model agreed on
+  240,000 answers.
+- Four tasks that push, request, withdraw and release on one shared queue. Each of 20,000 items came out once.
+- Saved items that are upgraded inside a variant, a Map, a Box and a Frozen. An Int's save is refused as Text, F64
+  or a u8 that's too small. It opens as Duration, and a Text's as `List<Int>`, since Stet writes those alike.
+- A caller that changes its item's type after `stet accept`. `stet check` refuses a renamed field, and a new
+  version of a type that lacked `is_saved`. If the caller never ran `stet accept`, the latter can be restored
+  without its upgrade.
+- Times, changing one thing at once: a million releases under a rate of 1, 1,000 or 500,000 an hour (0.3 to
+  0.5 s), and 100,000 releases with 10, 1,000 or 10,000 tags in the mix (0.1, 0.4 and 2.3 s).

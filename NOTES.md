@@ -1,12 +1,5 @@
 # Notes
 
-## Open questions
-- **Should a requested item overtake older items with identical tags?** The ticket says that it goes as
-  soon as it can, and SPEC.md says that such items keep their order. For now it doesn't overtake them
-  (rule 4). So that it needn't wait for the mix, they go early too, though nobody requested them.
-- **Should a request go before an item that's due, or pass one at `max_slip`?** The ticket names neither.
-  For now it doesn't (rules 3 and 8).
-
 ## Rules that must always hold
 1. No release breaks a hard rule of the policy in force, counting all that has carried over, even for
    an item at `max_slip`.
@@ -30,6 +23,9 @@
 10. A restored queue answers every series of calls exactly as the one that was saved would have.
 11. Making a request releases nothing, and changes no item's tags, place or passes. A request lasts until
     its item is released or withdrawn.
+12. A requested item doesn't overtake older items with identical tags. They go early for it, after any
+    request that can go at once.
+13. A due item goes before a request, and a request doesn't pass an item at `max_slip`.
 
 ## Other rules
 - An item is passed over each time that one which arrived after it is released first. Older items and

@@ -1,0 +1,33 @@
+# Helpers for scripts that use the package from a project of their own, as README.md says to.
+# Source this from the package's folder.
+set -eu
+
+package=$PWD
+scratch=$(mktemp -d)
+trap 'rm -rf "$scratch"' EXIT
+
+# Prints the first block of code in language $2 that follows the heading $1 in README.md.
+readme_block() {
+  awk -v heading="$1" -v fence="\`\`\`$2" '
+    $0 == heading { is_past_heading = 1 }
+    is_inside && $0 == "```" { exit }
+    is_inside { print }
+    is_past_heading && $0 == fence { is_inside = 1 }
+  ' "$package/README.md"
+}
+
+# Makes a project named $1 that has the package and the program $2, and goes into it.
+new_caller() {
+  echo "== $1"
+  mkdir "$scratch/$1"
+  cd "$scratch/$1"
+  stet new app tool > /dev/null
+  cd app
+  rm -r src/* test
+  stet add "$package" local/spacing > /dev/null
+  printf '%s\n' "$2" > src/main.stet
+}
+
+expect_same() {
+  [ "$1" = "$2" ] || { printf 'Expected:\n%s\nBut got:\n%s\n' "$2" "$1"; exit 1; }
+}

@@ -122,6 +122,8 @@ fn open_queue() -> Queue<Song> {
 }
 
 fn main() {
+  // Other runs wait here until this one ends. Don't lock the save itself, since saving replaces it.
+  _lock = io.lock("station.lock")
   var queue = open_queue()
   step = queue.next(Clock.now())
 
@@ -135,8 +137,16 @@ fn main() {
 }
 ```
 
-Each run plays one song: Neon, then Sugar, and Glass once an hour has passed since Neon.
+Each run plays one song: Neon, then Sugar, and Glass once an hour has passed since Neon. The example needs
+access to its two files, so add this line under `limits src/main.stet` in your package.stet:
 
+```text
+  may edit station.lock, station.queue
+```
+
+- **Only one program at a time may work from a save.** Two that restore the same save both release the
+  same item, despite any hard rule, and the queue can't tell. So hold a lock from before you read the
+  save until you've written it for the last time, as the example does.
 - `save` and `restore` need items that can be written as bytes, such as Int, Text or a type of yours
   that `is Bytes`. `is_saved = true` lets a later version of your type upgrade the items in old saves.
 - `restore` fails with a `RestoreError`. It's `:damaged` if the bytes aren't a save, or were cut short

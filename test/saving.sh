@@ -3,7 +3,7 @@
 . test/shared/callers.sh
 
 new_caller saving "$(readme_block '## Save and restore' stet)"
-stet needs src/main.stet --fix
+allow "$(readme_block '## Save and restore' text)"
 stet build
 
 # Starts $1 runs together, and prints what they said, sorted.

@@ -28,6 +28,12 @@ new_caller() {
   printf '%s\n' "$2" > src/main.stet
 }
 
+# Adds the line $1 to the limits of the project's program.
+allow() {
+  printf '%s\n' "$1" > "$scratch/line"
+  sed -i "/^limits /r $scratch/line" package.stet
+}
+
 expect_same() {
   [ "$1" = "$2" ] || { printf 'Expected:\n%s\nBut got:\n%s\n' "$2" "$1"; exit 1; }
 }

@@ -222,8 +222,11 @@ no rule needs. In bench/main.stet, a release takes about 1 µs with a million it
 with 1,000 sets, and 150 µs when each of 20,000 items has its own. `max_slip` adds up to a fifth.
 
 With a million numbers waiting in 10 sets, `save`, `restore`, `waiting`, `withdraw` and `request` each
-take about 0.2 s or less. They visit every item, so withdraw or request many in one call. `set_policy`
-visits none.
+take about 0.2 s or less. They visit every item, so withdraw or request many in one call.
+
+`set_policy` visits no item. If its `rules` are the same as before, and in the same order, it takes no
+longer as releases pile up. **Changing the rules costs more,** since that visits every release that the
+queue remembers: about 35 ms for a million.
 
 - **Push a large campaign in batches** if each recipient has a tag. All at once, 10,000 take about 1 s
   and 40,000 take 35 s. A hundred at a time, a million take 2 s, but the mix and the rules then only

@@ -126,7 +126,8 @@ pub fn History.set_rules(edit self, take rules: List<Rule>) {
   claim @rules == old rules
   claim is_carried_over(@log, old @log, old @rules)
 
-  @sweep()
+  // A sweep visits every stamp, and only different rules could count one that has left its window.
+  if rules != @rules { @sweep() }
   spec current = Stamp { position: @position, time: @last_time }
   @log = proof_only(only_counted(@log, @rules, current))
   @rules = rules
@@ -134,6 +135,7 @@ pub fn History.set_rules(edit self, take rules: List<Rule>) {
     stands_for(stamps_of(@stamps, tag), @log, @rules, tag, current)
   } by {
     changing_rules_is_safe(stamps_of(old @stamps, tag), old @log, old @rules, tag, current, @rules)
+    keeping_rules_is_safe(stamps_of(old @stamps, tag), old @log, old @rules, tag, current)
   }
 }
 

@@ -122,6 +122,8 @@ pub fn Queue.set_policy(edit self, take policy: Policy) {
   @outset = proof_only(Outset { position: @history.log.size, released: @backlog.released })
 }
 
+pub fn Queue.correct_time(edit self, _true_time: Moment) {}
+
 // The number of items that are waiting.
 pub fn Queue.size(self) -> Size {
   claim result == @backlog.lanes.map((_, lane) => lane.tickets().size).sum()

@@ -4,7 +4,8 @@ part of spacing
 
 // What had been released when the queue was last given a policy or restored. That may already be
 // beyond a limit of the policy in force, so the promise is that no later release adds to it. In a
-// new queue it's nothing.
+// new queue it's nothing. Correcting the time can crowd earlier releases together, so that moves
+// `position` too.
 spec data Outset { position: Int, released: List<Size> }
 
 spec fn Queue.is_at_outset(self) -> Bool {

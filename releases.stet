@@ -43,18 +43,37 @@ pub spec fn would_count(rules: [Rule], tag: Text, stamp: Stamp, next: Stamp) -> 
   rules.any(rule => is_about(rule.scope, tag) and is_within(rule.window, stamp, next))
 }
 
-// Each release keeps its place and time. It keeps a tag exactly if one of the old rules would count
-// that against a next release, at the time of the last one.
-pub spec fn is_carried_over(log: [Release], before: [Release], old_rules: [Rule]) -> Bool {
+// Each release keeps a tag exactly if one of the old rules would count that against a next release,
+// at the time of the last one.
+spec fn keeps_counted_tags(log: [Release], before: [Release], old_rules: [Rule]) -> Bool {
   log.size == before.size and every next: Stamp {
     every at, past in before {
-      log[at].stamp == past.stamp and every tag: Text {
+      every tag: Text {
         if next.position == before.size and next.time == before[before.size - 1].stamp.time {
           log[at].tags.has(tag)
             == (past.tags.has(tag) and would_count(old_rules, tag, past.stamp, next))
         }
       }
     }
+  }
+}
+
+// At a change of policy, each release keeps its place and time.
+pub spec fn is_carried_over(log: [Release], before: [Release], old_rules: [Rule]) -> Bool {
+  keeps_counted_tags(log, before, old_rules)
+    and every at, past in before { log[at].stamp == past.stamp }
+}
+
+// When the time is corrected, each keeps its place, and its time unless that's in the future.
+pub spec fn is_set_back(
+  log: [Release],
+  before: [Release],
+  rules: [Rule],
+  true_time: Moment,
+) -> Bool {
+  keeps_counted_tags(log, before, rules) and every at, past in before {
+    time = if past.stamp.time > true_time { true_time } else { past.stamp.time }
+    log[at].stamp == Stamp { ..past.stamp, time }
   }
 }
 

@@ -10,8 +10,8 @@ import ./envelope
 import ./history { History, SavedRelease }
 import ./mix { Balance }
 import ./releases {
-  Release, Stamp, count_breaches, count_within, is_about, is_carried_over, is_no_later, is_within,
-  would_break,
+  Release, Stamp, count_breaches, count_within, is_about, is_carried_over, is_no_later, is_set_back,
+  is_within, would_break,
 }
 import ./rules
 
@@ -122,7 +122,24 @@ pub fn Queue.set_policy(edit self, take policy: Policy) {
   @outset = proof_only(Outset { position: @history.log.size, released: @backlog.released })
 }
 
-pub fn Queue.correct_time(edit self, _true_time: Moment) {}
+// Tells the queue the true time, after a clock that was ahead has been put right. If the last
+// release is later than that, earlier releases carry over as at a change of policy, and each that's
+// later then counts as made at the true time. Otherwise nothing changes.
+pub fn Queue.correct_time(edit self, true_time: Moment) {
+  claim if (old @history).log.last() is some(last) and last.stamp.time > true_time {
+    is_set_back(@history.log, (old @history).log, @policy.rules, true_time)
+      and @outset.position == @history.log.size
+  } else {
+    identical(self, old self)
+  }
+
+  claim identical(self, Queue { ..old self, history: @history, outset: @outset })
+  claim @outset.released == (old @outset).released
+
+  // The harm in a wrong time is a long wait. This leaves no release in the future, and `next` ends
+  // a wait within one period of the last release.
+  claim every release in @history.log { release.stamp.time <= true_time }
+}
 
 // The number of items that are waiting.
 pub fn Queue.size(self) -> Size {

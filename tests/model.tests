@@ -204,6 +204,19 @@ fn Model.set_policy(edit self, fresh: Model) {
   self = next
 }
 
+fn Model.correct_time(edit self, true_time: Moment) {
+  last = @log.last() else return
+  if last.time <= true_time { return }
+
+  var log = copy @log
+  for at, edit past in log {
+    past.tags.retain(tag => @carries_over(at, tag))
+    if past.time > true_time { past.time = true_time }
+  }
+
+  @log = log
+}
+
 // What a run's policy and calls are drawn from.
 data Scale {
   calls: Int,
@@ -415,9 +428,21 @@ fn interrupt(scale: Scale, edit rng: Rng, edit queue: Queue<Int>, edit model: Mo
   expect_same_list(queue, model)
 }
 
-// Runs both through the same random steps, with about this many interruptions and requests, and
-// returns the queue's answers.
-fn compare(scale: Scale, seed: Int, interruptions: Int = 0, requests: Int = 0) -> List<Step<Int>> {
+// A time at or near that of a recent release, or of the clock.
+fn Scale.true_time(self, edit rng: Rng, model: Model, now: Moment) -> Moment {
+  near = pick(edit rng, model.log.last_items(1 + rng.below(40)).map(past => past.time) + [now])
+  if rng.below(3) == 0 { near } else { near + pick(edit rng, @clock_steps) }
+}
+
+// Runs both through the same random steps, with about this many interruptions, requests and
+// corrections of the time, and returns the queue's answers.
+fn compare(
+  scale: Scale,
+  seed: Int,
+  interruptions: Int = 0,
+  requests: Int = 0,
+  corrections: Int = 0,
+) -> List<Step<Int>> {
   var rng = random.new(seed), answers = List<Step<Int>>(), now = Moment.epoch()
   var model = scale.model(edit rng)
   var queue = Queue<Int>.new(policy_of(model))
@@ -429,6 +454,13 @@ fn compare(scale: Scale, seed: Int, interruptions: Int = 0, requests: Int = 0) -
 
     while requests > 0 and rng.below(scale.calls) < requests {
       request_some(scale, edit rng, edit queue, edit model)
+    }
+
+    while corrections > 0 and rng.below(scale.calls) < corrections {
+      now = scale.true_time(edit rng, model, now)
+      queue.correct_time(now)
+      model.correct_time(now)
+      expect_same_list(queue, model)
     }
 
     if rng.below(10) < push_chance {
@@ -489,6 +521,18 @@ test "the queue agrees with the model when items are requested" (seed: Int) {
 test "the queue agrees with the model on large policies when items are requested" (seed: Int) {
   set_time_limit(120s)
   _ = compare(large, seed, interruptions: 10, requests: 30)
+}
+
+test "the queue agrees with the model when it's told the true time" (seed: Int) {
+  set_time_limit(120s)
+  _ = compare(small, seed, corrections: 10)
+  _ = compare(small, seed, interruptions: 20, requests: 10, corrections: 20)
+  _ = compare(extreme, seed, interruptions: 8, requests: 10, corrections: 20)
+}
+
+test "the queue agrees with the model on large policies when it's told the true time" (seed: Int) {
+  set_time_limit(120s)
+  _ = compare(large, seed, interruptions: 10, requests: 10, corrections: 15)
 }
 
 fn answers_at(scale: Scale, runs: Int) -> List<Step<Int>> {

@@ -26,6 +26,8 @@
 12. A requested item doesn't overtake older items with identical tags. They go early for it, after any
     request that can go at once.
 13. A due item goes before a request, and a request doesn't pass an item at `max_slip`.
+14. Telling the queue the true time releases nothing. It changes no release's place, no waiting item,
+    pass or request, and nothing of the mix. Rule 1 still holds afterward.
 
 ## Other rules
 - An item is passed over each time that one which arrived after it is released first. Older items and
@@ -48,9 +50,10 @@
 - Tags are compared byte for byte. Their order on an item doesn't matter, and nor do repeats, so the
   list of waiting items and the test of a withdrawal or a request get them sorted, with no repeats.
 - A time that's earlier than the last release counts as the time of that release, so setting the
-  clock back never shortens a gap.
+  clock back never shortens a gap, unless I tell the queue the true time.
 - A time far in the future is believed. After a release at such a time, the rules of time stand still
-  until the clock gets there.
+  until the clock gets there, or I tell the queue the true time.
+- A spacer counts as a release when I tell the queue the true time.
 - If a wait would end after the last time that a Moment can hold, the answer is `:blocked`.
 - A mix is refused if a share is negative or more than the whole, or if a tag has two shares.
 - The time of the last release outlasts a restore and a change of policy, even if no rule counts that

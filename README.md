@@ -4,8 +4,8 @@ A release queue, written in Stet, that keeps similar items apart. You tag each i
 rules and a target mix. The queue hands out the permitted item that keeps the mix closest to target,
 and can [limit how far an item slips](#how-far-an-item-can-slip) from its turn. It suits playlists,
 assembly lines and campaigns. A queue can be [saved](#save-and-restore), given a
-[new policy](#change-the-policy) and have items [withdrawn](#list-and-withdraw) or
-[requested](#requests).
+[new policy](#change-the-policy), told the [true time](#correct-a-wrong-time) and have items
+[withdrawn](#list-and-withdraw) or [requested](#requests).
 
 Add it to a program with `stet add PATH/TO/THIS/FOLDER local/spacing`.
 
@@ -85,7 +85,7 @@ default), `:spacer`, `:relax_or_spacer` or `:wait`, and can differ from call to 
    is settled as in 2.
 4. If the fallback has spacers, and spacers alone would free an item, `:spacer`.
 5. `:wait(until)`, with the first time at which one of the above is possible. Ask again sooner if you
-   push or withdraw an item, or change the policy.
+   push or withdraw an item, change the policy or correct the time.
 6. `:blocked`, if time won't help. The items stay queued, and need another arrival, fallback or policy,
    or a withdrawal.
 
@@ -176,6 +176,28 @@ answer.
   and any other starts level. An excess beyond the new `max_catch_up` is cut at once, and a shortfall
   when its tag is served.
 
+## Correct a wrong time
+The queue believes the times that you give `next`, and takes one before the last release as the time of
+that release. So after a release with the clock ten years ahead, a gap of an hour ends in ten years and
+an hour, even through a restore or a new policy. Once the clock is right, say so:
+
+```stet
+queue.correct_time(Clock.now())
+```
+
+- If nothing has been released, or the last item or spacer isn't later than that time, nothing changes.
+- Otherwise earlier releases carry over just as at a [change of policy](#change-the-policy). Each that's
+  later than the true time, the last one included, then counts as made at the true time.
+- It releases nothing, and leaves the releases' places, the waiting items, their passes and requests,
+  and the mix as they were.
+
+**What the wrong time made the queue forget stays forgotten.** With a gap of an hour, say that Ada plays
+at 12:00, and then Bix with the clock ten years ahead. Correct the time at 12:05, and Bix waits until
+13:05, but Ada may play again at once, since her release had left its window.
+
+The queue believes this time too, and one that's too early shortens gaps. So make the call when you know
+that the clock is right, and not before every `next`.
+
 ## List and withdraw
 ```stet
 for each in queue.waiting() { Console.print("{each.item.title} {each.tags}: {each.passes} passes") }
@@ -226,7 +248,7 @@ take about 0.2 s or less. They visit every item, so withdraw or request many in 
 
 `set_policy` visits no item. If its `rules` are the same as before, and in the same order, it takes no
 longer as releases pile up. **Changing the rules costs more,** since that visits every release that the
-queue remembers: about 35 ms for a million.
+queue remembers: about 35 ms for a million. A `correct_time` that changes anything visits them too.
 
 - **Push a large campaign in batches** if each recipient has a tag. All at once, 10,000 take about 1 s
   and 40,000 take 35 s. A hundred at a time, a million take 2 s, but the mix and the rules then only
@@ -309,9 +331,11 @@ with the saved queue's policy, items, passes, requests, earlier releases and mix
 - No release writes off any of what a kind is owed while it goes unserved. Just after it's served, it's
   owed at most `max_catch_up` items, if that's set.
 
-**New policies, lists, withdrawals, requests and saves**
+**New policies, corrected times, lists, withdrawals, requests and saves**
 - A new policy leaves the waiting items and their order, passes and requests alone. Earlier releases and
   the mix carry over exactly [as described above](#change-the-policy).
+- `correct_time` changes exactly [what's described above](#correct-a-wrong-time), and leaves no release
+  later than the true time.
 - `waiting` gives every waiting item once, in arrival order, with its tags, its true passes and whether
   it's requested.
 - `withdraw` removes exactly the items that meet your test, and returns them in arrival order. It changes
@@ -349,7 +373,9 @@ with the saved queue's policy, items, passes, requests, earlier releases and mix
 - Without `max_slip`, nothing limits how far an item slips while a hard rule forbids it, as
   [shown above](#how-far-an-item-can-slip). With it, the limit is on passes, and not on time.
 - Times are the ones that you pass to `next`, except that one before the last release counts as the
-  time of that release. The queue can't tell when an item was really played or sent.
+  time of that release, and that `correct_time` moves the later ones back. That can crowd more into a
+  window than a rule allows, and the rule then applies to the releases that follow. The queue can't tell
+  when an item was really played or sent.
 - Items are chosen one release at a time. That doesn't say that
   [the target is met](#where-the-mix-falls-short), or that the whole order is the best there is. With
   at most 1 `a` in any 2, a queue of `b a a` blocks after `b a`, though `a b a` would have fitted.
@@ -364,6 +390,8 @@ with the saved queue's policy, items, passes, requests, earlier releases and mix
 - That a save from before there were requests opens, with nothing requested.
 - That other bytes with the right checksum are refused, unless they describe a working queue.
 - That giving a queue the policy that it has changes no answer.
+- That setting a policy with the same rules takes no longer as releases pile up.
+- That runs of the example of saving take turns.
 - That `withdraw` and `request` ask your test once about each item, in arrival order.
 - That the mix is met exactly in each round, if it's all that the policy sets, its shares add up,
   each item has one kind and there's plenty of each.
@@ -376,5 +404,5 @@ with the saved queue's policy, items, passes, requests, earlier releases and mix
 tests/model.tests also compares every answer with a slow model, on random policies of three sizes:
 small ones with many ties; large ones with 15 tags, limits up to 40, windows up to 300 releases and
 times to the microsecond; and ones at the ends of each range. Some runs are interrupted by
-requests, withdrawals, new policies and restores, and the model isn't told of the restores. Speed is only
-measured by hand.
+requests, withdrawals, new policies, corrected times and restores, and the model isn't told of the
+restores. Other speeds are only measured by hand.

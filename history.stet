@@ -4,7 +4,7 @@ part proofs/history
 
 import ./releases {
   Release, Stamp, count_breaches, count_within, has_no_repeats, is_about, is_carried_over,
-  is_no_later, is_within, would_break, would_count,
+  is_no_later, is_set_back, is_within, would_break, would_count,
 }
 import ./rules { Breach, Rule, Window }
 
@@ -39,10 +39,11 @@ pub type History {
   stamps: Map<Text, List<Stamp>>,
   position: Size,
   // The time of the last release, or at first the earliest time that there is.
-  last_time: Moment,
+  pub readonly last_time: Moment,
   // How many more releases and stamps, taken together, to record before forgetting old ones again.
   until_sweep: Int,
-  // Each release, less the tags that were forgotten at a restore or a change of rules.
+  // Each release, less the tags that were forgotten at a restore, a change of rules or a
+  // correction of the time.
   pub readonly log: ProofOnly<List<Release>>,
 }
   claim @position == @log.size
@@ -136,6 +137,37 @@ pub fn History.set_rules(edit self, take rules: List<Rule>) {
   } by {
     changing_rules_is_safe(stamps_of(old @stamps, tag), old @log, old @rules, tag, current, @rules)
     keeping_rules_is_safe(stamps_of(old @stamps, tag), old @log, old @rules, tag, current)
+  }
+}
+
+// Each release that's later than the true time counts as made then.
+pub fn History.set_back(edit self, true_time: Moment) {
+  claim @rules == old @rules
+  claim is_set_back(@log, old @log, @rules, true_time)
+
+  // Without this, whether a release came back into its window would depend on the last sweep.
+  @sweep()
+  spec current = Stamp { position: @position, time: @last_time }
+  spec swept = @stamps
+  for _, edit stamps in @stamps {
+    invariant every tag: Text {
+      stamps_of(@stamps, tag)
+        == if _rest.has(tag) {
+          stamps_of(swept, tag)
+        } else {
+          all_capped(stamps_of(swept, tag), true_time)
+        }
+    }
+
+    stamps = stamps.map(stamp => Stamp { ..stamp, time: min(stamp.time, true_time) })
+  }
+
+  @log = proof_only(capped_log(only_counted(@log, @rules, current), true_time))
+  @last_time = min(@last_time, true_time)
+  prove every tag: Text {
+    stands_for(stamps_of(@stamps, tag), @log, @rules, tag, capped(current, true_time))
+  } by {
+    setting_back_is_safe(stamps_of(old @stamps, tag), old @log, @rules, tag, current, true_time)
   }
 }
 

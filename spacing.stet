@@ -71,7 +71,8 @@ pub type Step<Item: Owned> =
   | relaxed(Item, List<Breach>)
   // Fill one place with something that has no tags, such as a jingle or an empty carrier.
   | spacer
-  // Nothing can be released before this time, unless the items or the policy change.
+  // Nothing can be released before this time, unless the items or the policy change, or the time
+  // is corrected.
   | wait(Moment)
   // Time won't help. It takes another fallback or policy, a withdrawal, or another item if none is
   // at `max_slip`.
@@ -139,6 +140,10 @@ pub fn Queue.correct_time(edit self, true_time: Moment) {
   // The harm in a wrong time is a long wait. This leaves no release in the future, and `next` ends
   // a wait within one period of the last release.
   claim every release in @history.log { release.stamp.time <= true_time }
+
+  if @history.last_time <= true_time { return }
+  @history.set_back(true_time)
+  @outset = proof_only(Outset { ..@outset, position: @history.log.size })
 }
 
 // The number of items that are waiting.

@@ -47,6 +47,18 @@ spec fn only_counted(log: [Release], rules: [Rule], since: Stamp) -> [Release] {
   })
 }
 
+spec fn capped(stamp: Stamp, latest: Moment) -> Stamp {
+  Stamp { ..stamp, time: min(stamp.time, latest) }
+}
+
+spec fn all_capped(stamps: [Stamp], latest: Moment) -> [Stamp] {
+  stamps.map(stamp => capped(stamp, latest))
+}
+
+spec fn capped_log(log: [Release], latest: Moment) -> [Release] {
+  log.map(past => Release { ..past, stamp: capped(past.stamp, latest) })
+}
+
 // The log, and then spacers at this time until it has this size.
 spec fn padded(log: [Release], size: Size, time: Moment) -> [Release] {
   decreases size
@@ -206,6 +218,38 @@ proof fn forgetting_matches_sweeping(log: [Release], rules: [Rule], tag: Text, s
   rest = log[..log.size - 1]
   forgetting_matches_sweeping(rest, rules, tag, since)
   prove only_counted(log, rules, since)[..log.size - 1] == only_counted(rest, rules, since)
+}
+
+// After a sweep, the stamps are exactly those of the log that carries over, and both move alike.
+proof fn setting_back_is_safe(
+  stamps: [Stamp],
+  log: [Release],
+  rules: [Rule],
+  tag: Text,
+  since: Stamp,
+  latest: Moment,
+) {
+  require stands_for(stamps, log, rules, tag, since)
+  claim stands_for(
+    all_capped(still_counted(stamps, rules, tag, since), latest),
+    capped_log(only_counted(log, rules, since), latest),
+    rules,
+    tag,
+    capped(since, latest),
+  )
+
+  sweeping_is_safe(stamps, log, rules, tag, since)
+  forgetting_matches_sweeping(log, rules, tag, since)
+  capping_commutes(only_counted(log, rules, since), tag, latest)
+}
+
+proof fn capping_commutes(log: [Release], tag: Text, latest: Moment) {
+  claim logged(capped_log(log, latest), tag) == all_capped(logged(log, tag), latest)
+
+  if log.size == 0 { return }
+  rest = log[..log.size - 1]
+  capping_commutes(rest, tag, latest)
+  prove capped_log(log, latest)[..log.size - 1] == capped_log(rest, latest)
 }
 
 // A window holds `count` stamps exactly when it holds the one that's `count` from the end.

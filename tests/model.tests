@@ -208,13 +208,10 @@ fn Model.correct_time(edit self, true_time: Moment) {
   last = @log.last() else return
   if last.time <= true_time { return }
 
-  var log = copy @log
-  for at, edit past in log {
-    past.tags.retain(tag => @carries_over(at, tag))
+  @set_policy(self)
+  for edit past in @log {
     if past.time > true_time { past.time = true_time }
   }
-
-  @log = log
 }
 
 // What a run's policy and calls are drawn from.

@@ -257,6 +257,45 @@ queue remembers: about 35 ms for a million. A `correct_time` that changes anythi
   With 1,000 sets, a rule for each took 25 times as long as one `:prefix` rule, and a maximum for each
   took 2 ms a release.
 
+## A large campaign
+This reads a recipient from each line of its input, and plans up to a hundred mails a second.
+
+```stet
+import error
+import io
+import local/spacing { Policy, Queue, Rule }
+
+data Mail { line: Int, to: Text }
+
+fn read_mails() -> List<Mail> {
+  input = io.read_stdin().into_text() else fail error.other("the input isn't UTF-8")
+  var mails = List<Mail>()
+  for at, to in input.lines() { mails.push(Mail { line: at + 1, to }) }
+  mails
+}
+
+fn main() {
+  var queue = Queue<Mail>.new(Policy { rules: [Rule.gap(24h, :prefix("to:"))] })
+
+  // This plans ahead on a clock of its own. A live program passes Clock.now(), and sleeps to wait.
+  var now = Moment.epoch()
+  for batch in read_mails().chunks(100) {
+    for mail in batch { queue.push(mail, ["to:{mail.to}"]) }
+    while queue.next(now) is :item(mail) { Console.print("{now.seconds()} {mail.line} {mail.to}") }
+    now += 1s
+  }
+
+  loop {
+    match queue.next(now) {
+      :item(mail) | :relaxed(mail, _) => Console.print("{now.seconds()} {mail.line} {mail.to}")
+      :wait(until) => now = until
+      :spacer | :blocked => panic("the only rule is a gap, which time always clears")
+      :empty => break
+    }
+  }
+}
+```
+
 ## How far an item can slip
 An item that no hard rule is about is never passed over once it has reached its maximum. For
 other items, the maximum only says when they're due. **Without `max_slip`, there's no limit** to how

@@ -25,3 +25,11 @@ check_campaign() {
 
 # The last of each hundred is a repeat of the first.
 check_campaign 1000000 'n % 100 == 99 ? n - 99 : n'
+
+# It's as quick wherever the repeats fall, and however many each recipient has.
+check_campaign 200000 'int(rand() * 100000)'
+check_campaign 200000 'int(200000 ^ rand())'
+check_campaign 200000 'n % 100000'
+check_campaign 200000 'int(n / 4)'
+check_campaign 200000 'n % 100 == 0 ? 0 : n'
+check_campaign 0 n

@@ -253,48 +253,65 @@ queue remembers: about 35 ms for a million. A `correct_time` that changes anythi
 - **Push a large campaign in batches** if each recipient has a tag. All at once, 10,000 take about 1 s
   and 40,000 take 35 s. A hundred at a time, a million take 2 s, but the mix and the rules then only
   choose among those hundred.
+- **Batches alone aren't enough if recipients repeat.** Each repeat that waits out its gap is one more
+  tag set, so with 1 in 100 repeated, that million takes over 8 minutes.
+  [Send the repeats last](#a-large-campaign) instead.
 - **Keep `rules` and `max_passes_by_tag` short,** since each set may be checked against all of both.
   With 1,000 sets, a rule for each took 25 times as long as one `:prefix` rule, and a maximum for each
   took 2 ms a release.
 
 ## A large campaign
-This reads a recipient from each line of its input, and plans up to a hundred mails a second.
+If each recipient has a tag, keep the repeats out of the queue until they can go. Send everyone's first
+mail, then the second ones, and so on, and empty the queue before you push the next batch. This program
+reads a recipient from each line of its input, and prints when to send each mail, at up to a hundred a
+second. A million mails take about 4 s, with or without repeats.
 
 ```stet
 import error
 import io
 import local/spacing { Policy, Queue, Rule }
 
-data Mail { line: Int, to: Text }
+// A recipient's first mail is in round 1, their second in round 2, and so on.
+data Mail { line: Int, to: Text, round: Int }
 
 fn read_mails() -> List<Mail> {
   input = io.read_stdin().into_text() else fail error.other("the input isn't UTF-8")
-  var mails = List<Mail>()
-  for at, to in input.lines() { mails.push(Mail { line: at + 1, to }) }
+  var mails = List<Mail>(), counts = Map<Text, Int>()
+  for at, to in input.lines() {
+    counts.increment(to)
+    mails.push(Mail { line: at + 1, to, round: counts[to] })
+  }
+
   mails
 }
 
 fn main() {
   var queue = Queue<Mail>.new(Policy { rules: [Rule.gap(24h, :prefix("to:"))] })
+  var mails = read_mails()
+  mails.sort_by_int(mail => mail.round)
 
   // This plans ahead on a clock of its own. A live program passes Clock.now(), and sleeps to wait.
   var now = Moment.epoch()
-  for batch in read_mails().chunks(100) {
+  for batch in mails.chunks(100) {
     for mail in batch { queue.push(mail, ["to:{mail.to}"]) }
-    while queue.next(now) is :item(mail) { Console.print("{now.seconds()} {mail.line} {mail.to}") }
-    now += 1s
-  }
-
-  loop {
-    match queue.next(now) {
-      :item(mail) | :relaxed(mail, _) => Console.print("{now.seconds()} {mail.line} {mail.to}")
-      :wait(until) => now = until
-      :spacer | :blocked => panic("the only rule is a gap, which time always clears")
-      :empty => break
+    loop {
+      match queue.next(now) {
+        :item(mail) | :relaxed(mail, _) => Console.print("{now.seconds()} {mail.line} {mail.to}")
+        :wait(until) => now = until
+        :spacer | :blocked => panic("the only rule is a gap, which time always clears")
+        :empty => break
+      }
     }
+
+    now += 1s
   }
 }
 ```
+
+The queue still enforces the gap, and the rounds only save time. While one batch waits, so do those
+behind it. That can hold up first mails too, by up to the gap, if the queue remembers an earlier
+campaign. To go on instead, [withdraw](#list-and-withdraw) what's held, and push it again in batches
+before the next round.
 
 ## How far an item can slip
 An item that no hard rule is about is never passed over once it has reached its maximum. For
@@ -430,7 +447,8 @@ with the saved queue's policy, items, passes, requests, earlier releases and mix
 - That other bytes with the right checksum are refused, unless they describe a working queue.
 - That giving a queue the policy that it has changes no answer.
 - That setting a policy with the same rules takes no longer as releases pile up.
-- That runs of the example of saving take turns.
+- That runs of the example of saving take turns, and that the large campaign sends each mail once, in
+  order for its recipient, with the gap kept and within a minute.
 - That `withdraw` and `request` ask your test once about each item, in arrival order.
 - That the mix is met exactly in each round, if it's all that the policy sets, its shares add up,
   each item has one kind and there's plenty of each.

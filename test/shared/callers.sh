@@ -34,6 +34,13 @@ allow() {
   sed -i "/^limits /r $scratch/line" package.stet
 }
 
+# This uses an empty cache, since a caller's machine has none of the proofs that this one has found.
+prove_and_release() {
+  cache=$(mktemp -d "$scratch/cache.XXXXXX")
+  STET_CACHE=$cache stet prove
+  STET_CACHE=$cache stet release
+}
+
 expect_same() {
   [ "$1" = "$2" ] || { printf 'Expected:\n%s\nBut got:\n%s\n' "$2" "$1"; exit 1; }
 }

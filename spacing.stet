@@ -167,6 +167,7 @@ pub fn Queue.push(edit self, take item: Item, tags: [Text]) {
   claim identical(self, Queue { ..old self, backlog: @backlog })
 
   @backlog.push(item, tags)
+  proof push_keeps_limits(old self, @backlog, tags, old item)
 }
 
 // Removes every waiting item that meets the test, and returns them in the order that they arrived.

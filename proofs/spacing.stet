@@ -167,6 +167,42 @@ proof fn pop_keeps_slip_limit<Item: Owned>(
   }
 }
 
+// The new item has never been passed, and every other is as it was.
+proof fn push_keeps_limits<Item: Owned>(
+  queue: Queue<Item>,
+  after: Backlog<Item>,
+  tags: [Text],
+  item: Item,
+) {
+  spec before = queue.backlog
+
+  require after.has_pushed(before, tags, item)
+
+  claim keeps_maximums(after, queue.policy, queue.outset)
+  claim if queue.policy.max_slip is some(most) { keeps_slip_limit(after, most, queue.outset) }
+
+  prove times_passed(before.arrivals, before.released) == 0
+  prove every key, lane in after.lanes {
+    every at, ticket in lane.tickets() {
+      (if queue.policy.is_unrestricted(key) {
+        queue.policy.allowed_last_pass(key, ticket.0, after.released, queue.outset)
+      })
+        and if queue.policy.max_slip is some(most) {
+          times_passed(ticket.0, after.released) <= queue.outset.slip_limit(ticket.0, most)
+        }
+    }
+  } by {
+    prove identical(lane.tickets(), after.tickets(key))
+    if at < before.tickets(key).size {
+      prove before.lanes.has(key)
+      prove before.lanes[key].tickets()[at].0 == ticket.0
+    } else {
+      prove ticket.0 == before.arrivals
+      prove not queue.policy.has_reached_maximum(key, -1)
+    }
+  }
+}
+
 proof fn passing_nothing_keeps_limits<Item: Owned>(queue: Queue<Item>, after: Backlog<Item>) {
   require has_no_new_turns(after.lanes, queue.backlog.lanes),
     after.released == queue.backlog.released

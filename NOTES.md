@@ -28,6 +28,8 @@
 13. A due item goes before a request, and a request doesn't pass an item at `max_slip`.
 14. Telling the queue the true time releases nothing. It changes no release's place, no waiting item,
     pass or request, and nothing of the mix. Rule 1 still holds afterward.
+15. A program that uses the package as README.md shows is proved and released with no work on proofs
+    by me.
 
 ## Other rules
 - An item is passed over each time that one which arrived after it is released first. Older items and

@@ -7,7 +7,10 @@ assembly lines and campaigns. A queue can be [saved](#save-and-restore), given a
 [new policy](#change-the-policy), told the [true time](#correct-a-wrong-time) and have items
 [withdrawn](#list-and-withdraw) or [requested](#requests).
 
-Add it to a program with `stet add PATH/TO/THIS/FOLDER local/spacing`.
+Add it to a program with `stet add PATH/TO/THIS/FOLDER local/spacing`. Your first `stet prove` or
+`stet release` then takes about a minute, since it proves some of the package's claims again for your
+type of item. You write no proofs. If the release asks for `stet accept`, as it does when you save a
+queue, run that first.
 
 ```stet
 import local/spacing { Mix, Policy, Queue, Rule }
@@ -447,6 +450,9 @@ with the saved queue's policy, items, passes, requests, earlier releases and mix
 - That other bytes with the right checksum are refused, unless they describe a working queue.
 - That giving a queue the policy that it has changes no answer.
 - That setting a policy with the same rules takes no longer as releases pile up.
+- That a program which imports the package can be proved and released. test/release.sh tries a small
+  one. slow/callers.sh tries this page's programs, the demo and one that makes every call. It takes
+  minutes, so `stet test --scripts` leaves it out. Run it after any change to the code or the proofs.
 - That runs of the example of saving take turns, and that the large campaign sends each mail once, in
   order for its recipient, with the gap kept and within a minute.
 - That `withdraw` and `request` ask your test once about each item, in arrival order.

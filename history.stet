@@ -136,7 +136,6 @@ pub fn History.set_rules(edit self, take rules: List<Rule>) {
     stands_for(stamps_of(@stamps, tag), @log, @rules, tag, current)
   } by {
     changing_rules_is_safe(stamps_of(old @stamps, tag), old @log, old @rules, tag, current, @rules)
-    keeping_rules_is_safe(stamps_of(old @stamps, tag), old @log, old @rules, tag, current)
   }
 }
 

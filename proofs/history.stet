@@ -196,20 +196,6 @@ proof fn changing_rules_is_safe(
   forgetting_matches_sweeping(log, rules, tag, since)
 }
 
-proof fn keeping_rules_is_safe(
-  stamps: [Stamp],
-  log: [Release],
-  rules: [Rule],
-  tag: Text,
-  since: Stamp,
-) {
-  require stands_for(stamps, log, rules, tag, since)
-  claim stands_for(stamps, only_counted(log, rules, since), rules, tag, since)
-
-  forgetting_matches_sweeping(log, rules, tag, since)
-  nothing_is_counted_again(logged(log, tag), rules, tag, since, since)
-}
-
 proof fn forgetting_matches_sweeping(log: [Release], rules: [Rule], tag: Text, since: Stamp) {
   claim logged(only_counted(log, rules, since), tag)
     == still_counted(logged(log, tag), rules, tag, since)
@@ -249,7 +235,6 @@ proof fn capping_commutes(log: [Release], tag: Text, latest: Moment) {
   if log.size == 0 { return }
   rest = log[..log.size - 1]
   capping_commutes(rest, tag, latest)
-  prove capped_log(log, latest)[..log.size - 1] == capped_log(rest, latest)
 }
 
 // A window holds `count` stamps exactly when it holds the one that's `count` from the end.

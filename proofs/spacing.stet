@@ -167,7 +167,7 @@ proof fn pop_keeps_slip_limit<Item: Owned>(
   }
 }
 
-// The new item has never been passed, and every other is as it was.
+// Each caller proves this again for its own type of item, so the steps keep the search short.
 proof fn push_keeps_limits<Item: Owned>(
   queue: Queue<Item>,
   after: Backlog<Item>,
@@ -181,7 +181,6 @@ proof fn push_keeps_limits<Item: Owned>(
   claim keeps_maximums(after, queue.policy, queue.outset)
   claim if queue.policy.max_slip is some(most) { keeps_slip_limit(after, most, queue.outset) }
 
-  prove times_passed(before.arrivals, before.released) == 0
   prove every key, lane in after.lanes {
     every at, ticket in lane.tickets() {
       (if queue.policy.is_unrestricted(key) {
@@ -192,13 +191,12 @@ proof fn push_keeps_limits<Item: Owned>(
         }
     }
   } by {
-    prove identical(lane.tickets(), after.tickets(key))
     if at < before.tickets(key).size {
-      prove before.lanes.has(key)
-      prove before.lanes[key].tickets()[at].0 == ticket.0
+      // This item was already waiting.
+      prove before.lanes.has(key) and before.lanes[key].tickets()[at].0 == ticket.0
     } else {
-      prove ticket.0 == before.arrivals
-      prove not queue.policy.has_reached_maximum(key, -1)
+      // This is the new one, which nothing has passed.
+      prove ticket.0 == before.arrivals and times_passed(ticket.0, before.released) == 0
     }
   }
 }

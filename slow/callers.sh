@@ -8,21 +8,21 @@
 
 new_caller 'the first example' "$(readme_block '# spacing' stet)"
 prove_and_release
-expect_same "$(out/app)" "$(printf '%s\n' Neon 'Blue Hour' Sugar Glass)"
+expect_same "$(out/main)" "$(printf '%s\n' Neon 'Blue Hour' Sugar Glass)"
 
 new_caller 'the example of saving' "$(readme_block '## Save and restore' stet)"
 allow "$(readme_block '## Save and restore' text)"
 stet accept
 prove_and_release
-expect_same "$(out/app && out/app)" "$(printf '%s\n' Neon Sugar)"
+expect_same "$(out/main && out/main)" "$(printf '%s\n' Neon Sugar)"
 
 new_caller 'the large campaign' "$(readme_block '## A large campaign' stet)"
 prove_and_release
-expect_same "$(printf '%s\n' ann ann bo | out/app)" "$(printf '%s\n' '0 1 ann' '0 3 bo' '86400 2 ann')"
+expect_same "$(printf '%s\n' ann ann bo | out/main)" "$(printf '%s\n' '0 1 ann' '0 3 bo' '86400 2 ann')"
 
 new_caller 'the demo' "$(sed 's|^import spacing|import local/spacing|' "$package/demo/main.stet")"
 prove_and_release
-expect_same "$(out/app | tail -n 1)" '0:32  Encore by Ada (pop)'
+expect_same "$(out/main | tail -n 1)" '0:32  Encore by Ada (pop)'
 
 new_caller 'every call' 'import bytes { Bytes }
 import local/spacing { Count, Mix, Period, Policy, Queue, Rule }
@@ -55,7 +55,7 @@ fn main() {
 }'
 stet accept
 prove_and_release
-expect_same "$(out/app)" '1 requested, 1 withdrawn, 2 left
+expect_same "$(out/main)" '1 requested, 1 withdrawn, 2 left
 bus
 car has 1 pass
 more than 1 of red in 2 releases'

@@ -10,4 +10,4 @@ fn main() {
   Console.print("{queue.size()}")
 }'
 prove_and_release
-expect_same "$(out/app)" 1
+expect_same "$(out/main)" 1

@@ -252,6 +252,21 @@ test "a tag can raise or lower an item's maximum, and the lowest of its tags cou
   expect order(policy, "s1 b2 fs3 a4 a5 a6") == "a4 fs3 b2 s1 a5 a6"
 }
 
+// The names of a run of items with one tag, as in "a3 a4 a5".
+fn numbered(tag: Str, first: Int, last: Int) -> Text {
+  List.filled_by(last - first + 1, at => "{tag}{first + at}").join(" ")
+}
+
+// README.md warns of this.
+test "a maximum bunches input that arrives sorted by kind" {
+  policy = Policy { mix: a_and_b(2, 1, 1) }
+  sorted = "{numbered("a", 1, 100)} {numbered("b", 101, 200)}"
+  pairs = List.filled_by(100, at => "a{at + 1} b{at + 101}")
+  expect order(policy, sorted) == pairs.join(" ")
+  expect order(Policy { ..policy, max_passes: 10 }, sorted)
+    == "{pairs[..10].join(" ")} {numbered("a", 11, 100)} {numbered("b", 111, 200)}"
+}
+
 test "a shortage is made up in full, unless catching up is limited" {
   limit: Count? = each(none, 1)
   policy = Policy { mix: Mix.new(2, [("a", 1), ("b", 1)]), max_catch_up: limit }
@@ -502,6 +517,20 @@ test "a withdrawal leaves the other items' passes as they were" {
   expect withdraw_all(edit queue, "a1") == "" and listed(queue) == "a6:1"
 }
 
+test "withdrawing every item neither ends a gap nor starts one" {
+  var queue = Queue<Text>.new(Policy { rules: [Rule.gap(24h, :prefix("to:"))] })
+  queue.push("1", ["to:x"])
+  expect queue.next(start) == :item("1")
+  queue.push("2", ["to:x"])
+  queue.push("3", ["to:y"])
+  expect drain(edit queue, start + 1h) == "3 until:1440m"
+  expect queue.withdraw((_, _) => true) == ["2"] and queue.next(start + 1h) == :empty
+  queue.push("4", ["to:z"])
+  queue.push("5", ["to:x"])
+  expect drain(edit queue, start + 1h) == "4 until:1440m"
+  expect drain(edit queue, start + 24h) == "5"
+}
+
 test "a withdrawal's test is given each item and its tags once, in arrival order" {
   var queue = queue_of(Policy {}, "b1 bab2 3 b4"), asked = List<Text>()
   withdrawn = queue.withdraw((name, tags) => {
@@ -541,6 +570,17 @@ test "a release that one policy doesn't count is forgotten for good" {
   queue.set_policy(Policy {})
   queue.set_policy(gaps(1h, "a"))
   expect drain(edit queue) == "a2"
+}
+
+test "the same rules in a new order still count a release, and are reported in that order" {
+  rules: List<Rule> = [Rule.gap(1h, :tag("a")).soft(), Rule.gap(1h, :tag("b")).soft()]
+  (for_a, for_b) = (Breach { rule: rules[0], tag: "a" }, Breach { rule: rules[1], tag: "b" })
+  var queue = queue_of(Policy { rules }, "ab1 ab2 ab3")
+  expect queue.next(start) == :item("ab1")
+  expect queue.next(start) == :relaxed("ab2", [for_a, for_b])
+  queue.set_policy(Policy { rules: rules.reversed() })
+  expect queue.next(start) == :relaxed("ab3", [for_b, for_a])
+  expect queue.next(start) == :empty
 }
 
 test "what carries over may already exceed a new rule" {
@@ -796,6 +836,26 @@ test "a due item goes before a requested one" {
   expect drain(edit queue) == "b2 a1 c3"
 }
 
+// README.md warns of this.
+test "without a maximum, a request can wait behind any number of items" {
+  (max_passes, expected): (Size?, Text) =
+    each((none, "{numbered("b", 3, 502)} a1 a2"), (3, "b3 b4 b5 a1 a2 {numbered("b", 6, 502)}"))
+
+  var queue = queue_of(Policy { max_passes }, "a1 a2 {numbered("b", 3, 502)}")
+  expect queue.request((name, _) => name != "a1") == 501
+  expect drain(edit queue) == expected
+}
+
+test "an item that a new policy makes due goes before a requested one, even after a restart" {
+  var queue = queue_of(Policy { mix: only("a") }, "b1 a2 a3 a4 a5")
+  expect queue.next(start) == :item("a2") and queue.next(start) == :item("a3")
+  expect request_all(edit queue, "a4") == 1
+  queue.set_policy(Policy { mix: only("a"), max_passes: 1 })
+  queue = restored(queue)
+  expect listed(queue) == "b1:2 a4:0 a5:0" and requested(queue) == "a4"
+  expect drain(edit queue) == "b1 a4 a5"
+}
+
 test "a requested item doesn't pass one that's at its slip limit" {
   policy = Policy { ..gaps(1h, "a"), max_slip: 1 }
   var queue = requesting_after_first(policy, "a1 a2 b3 4 c5", "b3 c5")
@@ -824,6 +884,15 @@ test "the true time moves only the releases that are later, and that outlasts a 
   queue = restored(queue)
   expect queue.next(start + 10m) == :wait(start + 1h)
   expect drain(edit queue, start + 1h) == "a3 until:70m"
+}
+
+test "a spacer at a wrong time keeps its place, and its time is corrected like an item's" {
+  var queue = queue_of(Policy { rules: [apart("a"), Rule.gap(1h, :tag("b"))] }, "a1 a2")
+  expect queue.next(start) == :item("a1")
+  expect queue.next(start + ten_years, :spacer) == :spacer
+  queue.correct_time(start + 5m)
+  push_all(edit queue, "b3 b4")
+  expect drain(edit queue, start + 5m) == "a2 b3 until:65m"
 }
 
 test "the true time changes nothing before the first release" {

@@ -101,3 +101,18 @@ test "a save from the first version still opens" {
   expect Queue<Text>.restore(save).save() == sample().save()
   expect Queue<Text>.restore(save).waiting().all(waiting => not waiting.is_requested)
 }
+
+// The same with b8 requested, as the version with requests saved it. Don't regenerate this either.
+const save_with_request: List<Text> = [
+  "9c0000000000000084bf34646dac6ea9c88628252f272b37a155ee8ca49f02a204af16c14d0973eeebc1d8c6",
+  "1b00a493d6c18fad41610001c1646d03c164bc41620101046162416300824285e9b9066441610241620305a2",
+  "03b61fd8c699cb6141621b000e2707006141611b0095ba0a00644161214162258283e5abed62614161614162",
+  "a40360b032d25ffc03000001010001000000010142613242623542613642623810b7d318",
+]
+
+test "a save from the version with requests still opens" {
+  save = codec.from_hex(save_with_request.join("")) else panic("the sample is in hex")
+  var queue = sample()
+  expect queue.request((name, _) => name == "b8") == 1
+  expect Queue<Text>.restore(save).save() == queue.save()
+}

@@ -3,18 +3,15 @@
 
 part proofs/backlog
 
+// A waiting item. Its turn is the number of items that arrived before it.
+pub data Ticket<Item: Owned> { turn: Size, item: Item, is_requested: Bool }
+
 type Entry<Item: Owned> {
-  item: Item,
-  // The number of items that arrived before this one.
-  turn: Size,
+  ticket: Ticket<Item>,
   // How many more times it has been passed over than the entry behind it. Keeping differences lets
   // a release pass a whole run of entries without visiting each one.
   extra_passes: Size = 0,
-  is_requested: Bool = false,
 }
-
-// An item's turn, the item, and whether it's requested.
-pub type Ticket<Item: Owned> = (Size, Item, Bool)
 
 pub type Lane<Item: Owned> {
   entries: Deque<Entry<Item>>,
@@ -27,9 +24,9 @@ pub type Lane<Item: Owned> {
 
 // The turn of the item at the front.
 pub fn Lane.turn(self) -> Size {
-  claim result == @tickets()[0].0
+  claim result == @tickets()[0].turn
 
-  @entries[0].turn
+  @entries[0].ticket.turn
 }
 
 // Where requests put this lane in the order of release, lowest first. A requested item at the front
@@ -44,21 +41,19 @@ pub fn Lane.request_rank(self) -> Int {
 // Adds an entry at the back that has already been passed over this many times.
 fn Lane.push(
   edit self,
-  take item: Item,
-  turn: Size,
+  take ticket: Ticket<Item>,
   passes: Size,
-  is_requested: Bool,
   released: ProofOnly<List<Size>>,
   arrivals: ProofOnly<Size>,
 ) {
-  proved require @is_sound(released, arrivals) and passes == times_passed(turn, released)
-  proved require turn < arrivals and every ticket in @tickets() { ticket.0 < turn }
+  proved require @is_sound(released, arrivals) and passes == times_passed(ticket.turn, released)
+  proved require ticket.turn < arrivals and every older in @tickets() { older.turn < ticket.turn }
   claim @is_sound(released, arrivals)
-  claim identical(@tickets(), (old self).tickets() + [(turn, old item, is_requested)])
+  claim identical(@tickets(), (old self).tickets() + [old ticket])
 
   if edit @entries.last() is some(last) { last.extra_passes -= passes } else { @passes = passes }
-  if is_requested and @oldest_request is none { @oldest_request = turn }
-  @entries.push_back(Entry { item, turn, extra_passes: passes, is_requested })
+  if ticket.is_requested and @oldest_request is none { @oldest_request = ticket.turn }
+  @entries.push_back(Entry { ticket, extra_passes: passes })
 }
 
 // Counts a pass against every entry that arrived before this turn.
@@ -69,11 +64,11 @@ fn Lane.pass(edit self, turn: Size, released: ProofOnly<List<Size>>, arrivals: P
 
   var low: Size = 0, high = @entries.size
   while low < high {
-    invariant every i in 0..low { @entries[i].turn < turn }
-    invariant every i in high..@entries.size { @entries[i].turn >= turn }
+    invariant every i in 0..low { @entries[i].ticket.turn < turn }
+    invariant every i in high..@entries.size { @entries[i].ticket.turn >= turn }
 
     middle = (low + high) / 2
-    if @entries[middle].turn < turn { low = middle + 1 } else { high = middle }
+    if @entries[middle].ticket.turn < turn { low = middle + 1 } else { high = middle }
   }
 
   if low == 0 { return }
@@ -81,25 +76,22 @@ fn Lane.pass(edit self, turn: Size, released: ProofOnly<List<Size>>, arrivals: P
   @passes += 1
 }
 
-fn Lane.pop(edit self, released: ProofOnly<List<Size>>, arrivals: ProofOnly<Size>) -> Entry<Item> {
+fn Lane.pop(edit self, released: ProofOnly<List<Size>>, arrivals: ProofOnly<Size>) -> Ticket<Item> {
   proved require @is_sound(released, arrivals)
   claim @is_sound(released, arrivals) and result.turn < arrivals
-  claim identical(
-    [(result.turn, result.item, result.is_requested)] + @tickets(),
-    (old self).tickets(),
-  )
+  claim identical([result] + @tickets(), (old self).tickets())
 
   entry = @entries.pop_front() else panic("no lane is empty")
   @passes -= entry.extra_passes
-  if entry.is_requested { @oldest_request = find_oldest_request(@entries) }
-  entry
+  if entry.ticket.is_requested { @oldest_request = find_oldest_request(@entries) }
+  take entry.ticket
 }
 
 fn find_oldest_request<Item: Owned>(entries: Deque<Entry<Item>>) -> Size? {
   claim is_oldest_request(result, entries.items())
 
   for entry in entries {
-    if entry.is_requested { return entry.turn }
+    if entry.ticket.is_requested { return entry.ticket.turn }
   }
 
   none
@@ -116,8 +108,8 @@ fn Lane.withdraw(
 
   spec tickets = (old self).tickets()
   claim @is_sound(released, arrivals)
-  claim identical(@tickets(), tickets.filter(ticket => not turns.has(ticket.0)))
-  claim identical(result, tickets.filter(ticket => turns.has(ticket.0)))
+  claim identical(@tickets(), tickets.filter(ticket => not turns.has(ticket.turn)))
+  claim identical(result, tickets.filter(ticket => turns.has(ticket.turn)))
   claim @entries.size + result.size == tickets.size
 
   var kept = Lane<Item> { entries: Deque() }, withdrawn = List<Ticket<Item>>()
@@ -126,18 +118,21 @@ fn Lane.withdraw(
     invariant @is_sound(released, arrivals) and kept.is_sound(released, arrivals)
     invariant done == kept.entries.size + withdrawn.size and done <= tickets.size
     invariant identical(@tickets(), tickets[done..])
-    invariant identical(kept.tickets(), tickets[..done].filter(ticket => not turns.has(ticket.0)))
-    invariant identical(withdrawn, tickets[..done].filter(ticket => turns.has(ticket.0)))
+    invariant identical(
+      kept.tickets(),
+      tickets[..done].filter(ticket => not turns.has(ticket.turn)),
+    )
+    invariant identical(withdrawn, tickets[..done].filter(ticket => turns.has(ticket.turn)))
 
     passes = @passes
-    Entry { item, turn, is_requested, .. } = @pop(released, arrivals)
-    prove identical(tickets[done], (turn, item, is_requested))
-    prove every ticket in tickets[..done] { ticket.0 < turn }
+    front = @pop(released, arrivals)
+    prove identical(tickets[done], front)
+    prove every ticket in tickets[..done] { ticket.turn < front.turn }
     spec done += 1
-    if turns.has(turn) {
-      withdrawn.push((turn, item, is_requested))
+    if turns.has(front.turn) {
+      withdrawn.push(front)
     } else {
-      kept.push(item, turn, passes, is_requested, released, arrivals)
+      kept.push(front, passes, released, arrivals)
     }
   }
 
@@ -157,20 +152,18 @@ fn Lane.request(
   spec tickets = (old self).tickets()
   claim @is_sound(released, arrivals) and @entries.size == tickets.size
   claim identical(@tickets(), with_requests(tickets, turns))
-  claim result == tickets.count(ticket => turns.has(ticket.0))
+  claim result == tickets.count(ticket => turns.has(ticket.turn))
 
   var count: Size = 0
   for at in 0..@entries.size {
-    invariant count == tickets[..at].count(ticket => turns.has(ticket.0))
+    invariant count == tickets[..at].count(ticket => turns.has(ticket.turn))
     invariant @entries.size == tickets.size and every i, before in (old @entries).items() {
-      identical(@entries[i], Entry {
-        ..before,
-        is_requested: before.is_requested or (i < at and turns.has(before.turn)),
-      })
+      is_requested = before.ticket.is_requested or (i < at and turns.has(before.ticket.turn))
+      identical(@entries[i], Entry { ..before, ticket: Ticket { ..before.ticket, is_requested } })
     }
 
-    if not turns.has(@entries[at].turn) { continue }
-    @entries[at].is_requested = true
+    if not turns.has(@entries[at].ticket.turn) { continue }
+    @entries[at].ticket.is_requested = true
     count += 1
   }
 
@@ -182,25 +175,29 @@ fn Lane.request(
 // over, and whether it's requested. The item and the tags are borrowed from the queue.
 pub data Waiting<Item: Owned> { item: read Item, tags: [Text], passes: Size, is_requested: Bool }
 
-// Each entry with its turn, from the front.
+// What a caller is shown of an item, with the turn that identifies it.
+pub data Listed<Item: Owned> { turn: Size, waiting: Waiting<Item> }
+
+// Each item with its turn, from the front.
 fn Lane.list(
   self,
   tags: [Text],
   released: ProofOnly<List<Size>>,
   arrivals: ProofOnly<Size>,
-) -> List<(Size, Waiting<Item>)> {
+) -> List<Listed<Item>> {
   proved require @is_sound(released, arrivals)
   claim result.size == @entries.size
   claim every at, listed in result {
-    listed.0 == @tickets()[at].0 and listed.1.describes(tags, @tickets()[at], released)
+    listed.turn == @tickets()[at].turn and listed.waiting.describes(tags, @tickets()[at], released)
   }
 
-  var list = List<(Size, Waiting<Item>)>(), passes = @passes
+  var list = List<Listed<Item>>(), passes = @passes
   for at, entry in @entries {
     invariant list.size == at and passes == @passes_at(at, released)
 
-    waiting = Waiting { item: entry.item, tags, passes, is_requested: entry.is_requested }
-    list.push((entry.turn, waiting))
+    ticket = entry.ticket
+    waiting = Waiting { item: ticket.item, tags, passes, is_requested: ticket.is_requested }
+    list.push(Listed { turn: ticket.turn, waiting })
     passes -= entry.extra_passes
   }
 
@@ -240,39 +237,39 @@ pub fn Backlog.push(edit self, take item: Item, tags: [Text]) {
   }
 
   edit lane = @lanes.get_or_insert(key, Lane { entries: Deque() })
-  lane.entries.push_back(Entry { item, turn: @arrivals })
+  lane.entries.push_back(Entry { ticket: Ticket { turn: @arrivals, item, is_requested: false } })
   @arrivals += 1
   @size += 1
 }
 
 // Every item with its turn, in order of arrival.
-pub fn Backlog.list(self) -> List<(Size, Waiting<Item>)> {
+pub fn Backlog.list(self) -> List<Listed<Item>> {
   claim result.size == @size
   claim every j in 0..result.size {
-    every i in 0..j { result[i].0 <= result[j].0 }
+    every i in 0..j { result[i].turn <= result[j].turn }
   }
 
-  claim every listed in result { @is_waiting(listed.0, listed.1) }
+  claim every listed in result { @is_waiting(listed) }
   claim every _, lane in @lanes {
     every ticket in lane.tickets() {
-      any listed in result { listed.0 == ticket.0 }
+      any listed in result { listed.turn == ticket.turn }
     }
   }
 
-  var list = List<(Size, Waiting<Item>)>()
+  var list = List<Listed<Item>>()
   for at in 0..@lanes.size {
     invariant list.size == @lanes.entry_list()[..at].sum(each => each.value.entries.size)
-    invariant every listed in list { @is_waiting(listed.0, listed.1) }
+    invariant every listed in list { @is_waiting(listed) }
     invariant every i in 0..at {
       every ticket in @lanes.value_at(i).tickets() {
-        any listed in list { listed.0 == ticket.0 }
+        any listed in list { listed.turn == ticket.turn }
       }
     }
 
     list.append(@lanes.value_at(at).list(@lanes.key_at(at), @released, proof_only(@arrivals)))
   }
 
-  list.sort_by_int(((turn, _)) => turn)
+  list.sort_by_int(listed => listed.turn)
   list
 }
 
@@ -323,7 +320,7 @@ pub fn Backlog.pop(edit self, key: [Text]) -> Item {
 
   spec turn = @lanes[key].turn()
   edit lane = @lanes[key]
-  entry = lane.pop(@released, proof_only(@arrivals))
+  ticket = lane.pop(@released, proof_only(@arrivals))
   if lane.entries.is_empty() { _ = @lanes.swap_remove(key) }
   spec before = @lanes
   for _, edit other in @lanes {
@@ -340,14 +337,14 @@ pub fn Backlog.pop(edit self, key: [Text]) -> Item {
 
     invariant @lanes.map((_, each) => each.entries.size).sum() == @size - 1
 
-    other.pass(entry.turn, @released, proof_only(@arrivals))
+    other.pass(ticket.turn, @released, proof_only(@arrivals))
   }
 
   prove has_no_new_turns(@lanes, old @lanes)
   proof fewer_share_no_turns(@lanes, old @lanes)
-  @released = proof_only(@released + [entry.turn])
+  @released = proof_only(@released + [ticket.turn])
   @size -= 1
-  take entry.item
+  take ticket.item
 }
 
 // The turns of the items that meet the test, which is given each one once, in order of arrival.
@@ -356,10 +353,11 @@ pub fn Backlog.turns_where(self, test: fn(Item, [Text]) -> Bool) -> Set<Size> {
 
   list = @list()
   var turns = Set<Size>()
-  for at, (turn, waiting) in list {
+  for at, Listed { turn, waiting } in list {
     invariant every each: Size {
-      turns.has(each)
-        == any listed in list[..at] { listed.0 == each and test(listed.1.item, listed.1.tags) }
+      turns.has(each) == any listed in list[..at] {
+        listed.turn == each and test(listed.waiting.item, listed.waiting.tags)
+      }
     }
 
     if test(waiting.item, waiting.tags) { turns.add(turn) }
@@ -368,7 +366,7 @@ pub fn Backlog.turns_where(self, test: fn(Item, [Text]) -> Bool) -> Set<Size> {
   prove every tags, lane in @lanes {
     every ticket in lane.tickets() {
       every listed in list {
-        if listed.0 == ticket.0 { listed.1.describes(tags, ticket, @released) }
+        if listed.turn == ticket.turn { listed.waiting.describes(tags, ticket, @released) }
       }
     }
   }
@@ -394,7 +392,7 @@ pub fn Backlog.withdraw(edit self, turns: Set<Size>) -> List<Ticket<Item>> {
             } else {
               identical(
                 after.tickets(),
-                (old @lanes)[key].tickets().filter(ticket => not turns.has(ticket.0)),
+                (old @lanes)[key].tickets().filter(ticket => not turns.has(ticket.turn)),
               )
             }
         }
@@ -402,7 +400,7 @@ pub fn Backlog.withdraw(edit self, turns: Set<Size>) -> List<Ticket<Item>> {
 
     invariant every key, before in old @lanes {
       every ticket in before.tickets() {
-        if not _rest.has(key) and turns.has(ticket.0) {
+        if not _rest.has(key) and turns.has(ticket.turn) {
           any gone in withdrawn { identical(gone, ticket) }
         }
       }
@@ -420,7 +418,7 @@ pub fn Backlog.withdraw(edit self, turns: Set<Size>) -> List<Ticket<Item>> {
   prove has_no_new_turns(@lanes, old @lanes)
   proof fewer_share_no_turns(@lanes, old @lanes)
   @size -= withdrawn.size
-  withdrawn.sort_by_int(((turn, _, _)) => turn)
+  withdrawn.sort_by_int(ticket => ticket.turn)
   withdrawn
 }
 
@@ -446,7 +444,7 @@ pub fn Backlog.request(edit self, turns: Set<Size>) -> Size {
 
     invariant @lanes.map((_, each) => each.entries.size).sum() == @size
     invariant count == (old @lanes).entry_list()[..at]
-      .sum(each => each.value.tickets().count(ticket => turns.has(ticket.0)))
+      .sum(each => each.value.tickets().count(ticket => turns.has(ticket.turn)))
 
     count += @lanes.value_at(at).request(turns, @released, proof_only(@arrivals))
   }
@@ -498,7 +496,9 @@ pub fn Backlog.restore(saved: SavedBacklog, take items: List<Item>) -> Backlog<I
     }
 
     invariant every _, each in lanes {
-      every ticket in each.tickets() { at > 0 and ticket.0 <= restored_turn(saved.entries, at - 1) }
+      every ticket in each.tickets() {
+        at > 0 and ticket.turn <= restored_turn(saved.entries, at - 1)
+      }
     }
 
     invariant share_no_turns(lanes)
@@ -509,7 +509,8 @@ pub fn Backlog.restore(saved: SavedBacklog, take items: List<Item>) -> Backlog<I
     // Turns start again at the oldest item. Each release that passed that one and not this one had
     // arrived between them.
     turn = at + most_passes - entry.passes
-    lane.push(item, turn, entry.passes, entry.is_requested, released, proof_only(arrivals))
+    ticket = Ticket { turn, item, is_requested: entry.is_requested }
+    lane.push(ticket, entry.passes, released, proof_only(arrivals))
   }
 
   Backlog { lanes, size: saved.entries.size, arrivals, released }
@@ -526,9 +527,7 @@ fn lane_key(tags: [Text]) -> List<Text> {
 // The claims above are written in terms of these definitions, which are never compiled.
 
 // The ticket of each entry, from the front.
-pub spec fn Lane.tickets(self) -> [Ticket<Item>] {
-  @entries.items().map(entry => (entry.turn, entry.item, entry.is_requested))
-}
+pub spec fn Lane.tickets(self) -> [Ticket<Item>] { @entries.items().map(entry => entry.ticket) }
 
 pub spec fn Backlog.tickets(self, key: [Text]) -> [Ticket<Item>] {
   if @lanes.get(key) is some(lane) { lane.tickets() } else { [] }
@@ -538,7 +537,8 @@ pub spec fn Backlog.tickets(self, key: [Text]) -> [Ticket<Item>] {
 pub spec fn Backlog.has_pushed(self, before: Backlog<Item>, tags: [Text], item: Item) -> Bool {
   @arrivals == before.arrivals + 1 and @released == before.released and every key: List<Text> {
     if is_lane_key(key) and have_same_tags(key, tags) {
-      identical(@tickets(key), before.tickets(key) + [(before.arrivals, item, false)])
+      pushed = Ticket { turn: before.arrivals, item, is_requested: false }
+      identical(@tickets(key), before.tickets(key) + [pushed])
     } else {
       identical(@tickets(key), before.tickets(key))
     }
@@ -549,18 +549,18 @@ pub spec fn Backlog.has_pushed(self, before: Backlog<Item>, tags: [Text], item: 
 pub spec fn Backlog.has_popped(self, before: Backlog<Item>, key: [Text], item: Item) -> Bool {
   tickets = before.tickets(key)
   tickets.size > 0
-    and identical(tickets[0].1, item)
+    and identical(tickets[0].item, item)
     and identical(@tickets(key), tickets[1..])
     and (every other: List<Text> {
       other == key or identical(@tickets(other), before.tickets(other))
     })
-    and @released == before.released + [tickets[0].0]
+    and @released == before.released + [tickets[0].turn]
     and @arrivals == before.arrivals
 }
 
 pub spec fn Backlog.selects(self, turns: Set<Size>, test: fn(Item, [Text]) -> Bool) -> Bool {
   every tags, lane in @lanes {
-    every ticket in lane.tickets() { turns.has(ticket.0) == test(ticket.1, tags) }
+    every ticket in lane.tickets() { turns.has(ticket.turn) == test(ticket.item, tags) }
   }
 }
 
@@ -568,7 +568,7 @@ pub spec fn Backlog.selects(self, turns: Set<Size>, test: fn(Item, [Text]) -> Bo
 // passes have changed.
 pub spec fn Backlog.has_withdrawn(self, before: Backlog<Item>, turns: Set<Size>) -> Bool {
   @arrivals == before.arrivals and @released == before.released and every key: List<Text> {
-    identical(@tickets(key), before.tickets(key).filter(ticket => not turns.has(ticket.0)))
+    identical(@tickets(key), before.tickets(key).filter(ticket => not turns.has(ticket.turn)))
   }
 }
 
@@ -580,16 +580,19 @@ pub spec fn Backlog.has_requested(self, before: Backlog<Item>, turns: Set<Size>)
 }
 
 spec fn with_requests<Item: Owned>(tickets: [Ticket<Item>], turns: Set<Size>) -> [Ticket<Item>] {
-  tickets.map(((turn, item, is_requested)) => (turn, item, is_requested or turns.has(turn)))
+  tickets.map(ticket => Ticket {
+    ..ticket,
+    is_requested: ticket.is_requested or turns.has(ticket.turn),
+  })
 }
 
 // How many waiting items have one of these turns.
 pub spec fn Backlog.count_of(self, turns: Set<Size>) -> Int {
-  @lanes.entry_list().sum(each => each.value.tickets().count(ticket => turns.has(ticket.0)))
+  @lanes.entry_list().sum(each => each.value.tickets().count(ticket => turns.has(ticket.turn)))
 }
 
 pub spec fn Lane.has_request(self) -> Bool {
-  any ticket in @tickets() { ticket.2 }
+  any ticket in @tickets() { ticket.is_requested }
 }
 
 // Whether releasing this lane's front item is fair to each request in the other lane. One at the
@@ -597,13 +600,13 @@ pub spec fn Lane.has_request(self) -> Bool {
 // any request that goes at once, or to clearing the way for an older one.
 pub spec fn Lane.respects_requests_in(self, other: Lane<Item>) -> Bool {
   every other_at, request in other.tickets() {
-    if request.2 {
+    if request.is_requested {
       any at, own in @tickets() {
-        own.2
+        own.is_requested
           and if other_at == 0 {
-            at == 0 and own.0 <= request.0
+            at == 0 and own.turn <= request.turn
           } else {
-            at == 0 or own.0 <= request.0
+            at == 0 or own.turn <= request.turn
           }
       }
     }
@@ -613,11 +616,11 @@ pub spec fn Lane.respects_requests_in(self, other: Lane<Item>) -> Bool {
 // The list is in order of arrival, and has every item with one of these turns.
 pub spec fn Backlog.lists_all_of(self, list: [Ticket<Item>], turns: Set<Size>) -> Bool {
   (every j in 0..list.size {
-    every i in 0..j { list[i].0 <= list[j].0 }
+    every i in 0..j { list[i].turn <= list[j].turn }
   })
     and every _, lane in @lanes {
       every ticket in lane.tickets() {
-        if turns.has(ticket.0) {
+        if turns.has(ticket.turn) {
           any listed in list { identical(listed, ticket) }
         }
       }
@@ -631,23 +634,23 @@ pub spec fn has_no_new_turns<Item: Owned>(
   opaque
   every key, lane in lanes {
     before.has(key) and every ticket in lane.tickets() {
-      any earlier in before[key].tickets() { earlier.0 == ticket.0 }
+      any earlier in before[key].tickets() { earlier.turn == ticket.turn }
     }
   }
 }
 
 // An item with this turn is waiting, and has the tags, passes and request that are listed for it.
-pub spec fn Backlog.is_waiting(self, turn: Int, listed: Waiting<Item>) -> Bool {
-  any ticket in @tickets(listed.tags) {
-    ticket.0 == turn and listed.describes(listed.tags, ticket, @released)
+pub spec fn Backlog.is_waiting(self, listed: Listed<Item>) -> Bool {
+  any ticket in @tickets(listed.waiting.tags) {
+    ticket.turn == listed.turn and listed.waiting.describes(listed.waiting.tags, ticket, @released)
   }
 }
 
 spec fn Waiting.describes(self, tags: [Text], ticket: Ticket<Item>, released: [Size]) -> Bool {
-  identical<Item>(@item, ticket.1)
+  identical<Item>(@item, ticket.item)
     and @tags == tags
-    and @passes == times_passed(ticket.0, released)
-    and @is_requested == ticket.2
+    and @passes == times_passed(ticket.turn, released)
+    and @is_requested == ticket.is_requested
 }
 
 // How many items that arrived after this turn have been released.

@@ -108,7 +108,7 @@ spec fn Queue.may_slip(self, turn: Int) -> Bool {
 spec fn Queue.is_held_back(self, turn: Int) -> Bool {
   opaque
   any _, lane in @backlog.lanes {
-    any ticket in lane.tickets() { ticket.0 < turn and not @may_slip(ticket.0) }
+    any ticket in lane.tickets() { ticket.turn < turn and not @may_slip(ticket.turn) }
   }
 }
 
@@ -122,7 +122,7 @@ spec fn keeps_slip_limit<Item: Owned>(backlog: Backlog<Item>, most: Int, outset:
   })
     and every _, lane in backlog.lanes {
       every ticket in lane.tickets() {
-        times_passed(ticket.0, released) <= outset.slip_limit(ticket.0, most)
+        times_passed(ticket.turn, released) <= outset.slip_limit(ticket.turn, most)
       }
     }
 }
@@ -148,7 +148,7 @@ spec fn keeps_maximums<Item: Owned>(
   every tags, lane in backlog.lanes {
     every ticket in lane.tickets() {
       if policy.is_unrestricted(tags) {
-        policy.allowed_last_pass(tags, ticket.0, backlog.released, outset)
+        policy.allowed_last_pass(tags, ticket.turn, backlog.released, outset)
       }
     }
   }
@@ -207,11 +207,11 @@ spec fn Queue.reports_breaches(self, tags: [Text], now: Moment, step: Step<Item>
 spec fn Queue.serves_overdue(self, before: Queue<Item>, now: Moment, step: Step<Item>) -> Bool {
   every tags, lane in before.backlog.lanes {
     every ticket in lane.tickets() {
-      if before.is_overdue(tags, ticket.0)
+      if before.is_overdue(tags, ticket.turn)
           and before.hard_rules_allow(tags, now)
-          and not before.is_held_back(ticket.0) {
+          and not before.is_held_back(ticket.turn) {
         step.has_item()
-          and @last_turn() <= ticket.0
+          and @last_turn() <= ticket.turn
           and before.is_overdue(@last_tags(), @last_turn())
       }
     }
@@ -272,17 +272,17 @@ spec fn Queue.serves_requests(self, before: Queue<Item>, now: Moment, step: Step
 
 // Whether the oldest item with exactly these tags is requested.
 spec fn Queue.is_next_requested(self, tags: [Text]) -> Bool {
-  @backlog.tickets(tags).first() is some((_, _, is_requested)) and is_requested
+  @backlog.tickets(tags).first() is some(front) and front.is_requested
 }
 
 // Unless it's overdue, the item that goes ranks as well as any that's permitted.
 spec fn Queue.levels_mix(self, before: Queue<Item>, now: Moment, step: Step<Item>) -> Bool {
   every tags, lane in before.backlog.lanes {
     every ticket in lane.tickets() {
-      if before.all_rules_allow(tags, now) and not before.is_held_back(ticket.0) {
+      if before.all_rules_allow(tags, now) and not before.is_held_back(ticket.turn) {
         step.has_item()
           and (before.is_overdue(@last_tags(), @last_turn())
-            or before.ranks_as_well(@last_tags(), @last_turn(), tags, ticket.0))
+            or before.ranks_as_well(@last_tags(), @last_turn(), tags, ticket.turn))
       }
     }
   }
@@ -334,7 +334,7 @@ spec fn Queue.relaxes_least(
   fallback.relaxes() and every tags, lane in before.backlog.lanes {
     every ticket in lane.tickets() {
       if before.hard_rules_allow(tags, now) {
-        before.relaxes_as_little(@last_tags(), @last_turn(), tags, ticket.0, now)
+        before.relaxes_as_little(@last_tags(), @last_turn(), tags, ticket.turn, now)
       }
     }
   }

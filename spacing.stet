@@ -5,7 +5,9 @@ pub module
 part laws, promises, saving, proofs/spacing
 
 import bytes { Anywhere, Bytes }
-import ./backlog { Backlog, SavedBacklog, has_no_new_turns, ranks_follow_requests, times_passed }
+import ./backlog {
+  Backlog, SavedBacklog, Ticket, has_no_new_turns, ranks_follow_requests, times_passed,
+}
 import ./envelope
 import ./history { History, SavedRelease }
 import ./mix { Balance }
@@ -156,9 +158,9 @@ pub fn Queue.size(self) -> Size {
 // The items that are waiting, in the order that they arrived. The list borrows from the queue, so
 // copy what you need from it before you change the queue.
 pub fn Queue.waiting(self) -> List<Waiting<Item>> {
-  claim identical(result, @backlog.list().map(listed => listed.1))
+  claim identical(result, @backlog.list().map(listed => listed.waiting))
 
-  @backlog.list().map(((_, waiting)) => waiting)
+  @backlog.list().map(listed => listed.waiting)
 }
 
 // Adds an item. The order of its tags doesn't matter, and nor do repeats.
@@ -179,9 +181,9 @@ pub fn Queue.withdraw(edit self, is_unwanted: fn(Item, [Text]) -> Bool) -> List<
   claim any chosen: Set<Size> {
     (old @backlog).selects(chosen, is_unwanted)
       and @backlog.has_withdrawn(old @backlog, chosen)
-      and any tickets: List<backlog.Ticket<Item>> {
+      and any tickets: List<Ticket<Item>> {
         (old @backlog).lists_all_of(tickets, chosen)
-          and identical(result, tickets.map(ticket => ticket.1))
+          and identical(result, tickets.map(ticket => ticket.item))
       }
   }
 
@@ -191,8 +193,8 @@ pub fn Queue.withdraw(edit self, is_unwanted: fn(Item, [Text]) -> Bool) -> List<
   proof passing_nothing_keeps_limits(old self, @backlog)
   spec all = withdrawn
   var items = List<Item>()
-  for at, (_, item, _) in take withdrawn {
-    invariant identical(items, all[..at].map(ticket => ticket.1))
+  for at, Ticket { item, .. } in take withdrawn {
+    invariant identical(items, all[..at].map(ticket => ticket.item))
 
     items.push(item)
   }
@@ -242,7 +244,8 @@ pub fn Queue.next(edit self, now: Moment, fallback: Fallback = :relax) -> Step<I
   // If any item in a lane is overdue, so is the one at its front.
   prove every tags, lane in @backlog.lanes {
     every ticket in lane.tickets() {
-      lane.turn() <= ticket.0 and if @is_overdue(tags, ticket.0) { @is_overdue(tags, lane.turn()) }
+      lane.turn() <= ticket.turn
+        and if @is_overdue(tags, ticket.turn) { @is_overdue(tags, lane.turn()) }
     }
   }
 

@@ -917,16 +917,16 @@ test "the true time changes no release's place, and no item's passes or request"
   expect drain(edit queue, start + 5m) == "4 a2"
 }
 
-unique type Ticket { number: Int }
+unique type Voucher { number: Int }
 
 test "an item needn't be one that can be copied" {
-  var queue = Queue<Ticket>.new(Policy {})
-  queue.push(Ticket { number: 7 }, [])
-  queue.push(Ticket { number: 8 }, [])
+  var queue = Queue<Voucher>.new(Policy {})
+  queue.push(Voucher { number: 7 }, [])
+  queue.push(Voucher { number: 8 }, [])
   expect queue.waiting().map(waiting => waiting.item.number) == [7, 8]
   expect queue.request((each, _) => each.number == 7) == 1
   expect queue.withdraw((each, _) => each.number == 8).map(each => each.number) == [8]
-  expect queue.next(start) is :item(ticket) and ticket.number == 7
+  expect queue.next(start) is :item(voucher) and voucher.number == 7
 }
 
 test "a long backlog stays in order, and no item slips further than it may" {

@@ -5,9 +5,9 @@ part of backlog
 // The entries are in order of arrival, and their differences add up to the true counts of passes.
 spec fn Lane.is_sound(self, released: [Size], arrivals: Int) -> Bool {
   entries = @entries.items()
-  (every entry in entries { entry.turn < arrivals })
+  (every entry in entries { entry.ticket.turn < arrivals })
     and (every j in 0..entries.size {
-      every i in 0..j { entries[i].turn < entries[j].turn }
+      every i in 0..j { entries[i].ticket.turn < entries[j].ticket.turn }
     })
     and @passes == @passes_at(0, released)
     and every i in 0..entries.size {
@@ -16,13 +16,15 @@ spec fn Lane.is_sound(self, released: [Size], arrivals: Int) -> Bool {
 }
 
 spec fn Lane.passes_at(self, at: Int, released: [Size]) -> Int {
-  if 0 <= at < @entries.size { times_passed(@entries.items()[at].turn, released) } else { 0 }
+  if 0 <= at < @entries.size { times_passed(@entries.items()[at].ticket.turn, released) } else { 0 }
 }
 
 spec fn is_oldest_request<Item: Owned>(oldest: Size?, entries: [Entry<Item>]) -> Bool {
-  turn = oldest else return every entry in entries { not entry.is_requested }
+  turn = oldest else return every entry in entries { not entry.ticket.is_requested }
   any at, entry in entries {
-    entry.turn == turn and entry.is_requested and every i in 0..at { not entries[i].is_requested }
+    entry.ticket.turn == turn
+      and entry.ticket.is_requested
+      and every i in 0..at { not entries[i].ticket.is_requested }
   }
 }
 
@@ -43,7 +45,9 @@ spec fn share_no_turns<Item: Owned>(lanes: Map<List<Text>, Lane<Item>>) -> Bool 
   every key, lane in lanes {
     every other_key, other in lanes {
       every ticket in lane.tickets() {
-        every other_ticket in other.tickets() { key == other_key or ticket.0 != other_ticket.0 }
+        every other_ticket in other.tickets() {
+          key == other_key or ticket.turn != other_ticket.turn
+        }
       }
     }
   }

@@ -103,8 +103,8 @@ proof fn breach_needs_recent_release<Item: Owned>(queue: Queue<Item>, time: Mome
 spec fn may_pass_others<Item: Owned>(backlog: Backlog<Item>, policy: Policy, turn: Int) -> Bool {
   every tags, lane in backlog.lanes {
     every ticket in lane.tickets() {
-      if policy.is_unrestricted(tags) and ticket.0 < turn {
-        not policy.has_reached_maximum(tags, times_passed(ticket.0, backlog.released))
+      if policy.is_unrestricted(tags) and ticket.turn < turn {
+        not policy.has_reached_maximum(tags, times_passed(ticket.turn, backlog.released))
       }
     }
   }
@@ -127,15 +127,15 @@ proof fn pop_keeps_maximums<Item: Owned>(
   prove every tags, lane in after.lanes {
     every at, ticket in lane.tickets() {
       if policy.is_unrestricted(tags) {
-        policy.allowed_last_pass(tags, ticket.0, after.released, outset)
+        policy.allowed_last_pass(tags, ticket.turn, after.released, outset)
       }
     }
   } by {
     prove identical(lane.tickets(), after.tickets(tags))
     prove before.lanes.has(tags)
-    prove before.lanes[tags].tickets()[if tags == key { at + 1 } else { at }].0 == ticket.0
-    prove times_passed(ticket.0, after.released)
-      == times_passed(ticket.0, before.released) + Int(ticket.0 < turn)
+    prove before.lanes[tags].tickets()[if tags == key { at + 1 } else { at }].turn == ticket.turn
+    prove times_passed(ticket.turn, after.released)
+      == times_passed(ticket.turn, before.released) + Int(ticket.turn < turn)
   }
 }
 
@@ -156,14 +156,14 @@ proof fn pop_keeps_slip_limit<Item: Owned>(
   turn = before.lanes[key].turn()
   prove every tags, lane in after.lanes {
     every at, ticket in lane.tickets() {
-      times_passed(ticket.0, after.released) <= queue.outset.slip_limit(ticket.0, most)
+      times_passed(ticket.turn, after.released) <= queue.outset.slip_limit(ticket.turn, most)
     }
   } by {
     prove identical(lane.tickets(), after.tickets(tags))
     prove before.lanes.has(tags)
-    prove before.lanes[tags].tickets()[if tags == key { at + 1 } else { at }].0 == ticket.0
-    prove times_passed(ticket.0, after.released)
-      == times_passed(ticket.0, before.released) + Int(ticket.0 < turn)
+    prove before.lanes[tags].tickets()[if tags == key { at + 1 } else { at }].turn == ticket.turn
+    prove times_passed(ticket.turn, after.released)
+      == times_passed(ticket.turn, before.released) + Int(ticket.turn < turn)
   }
 }
 
@@ -184,19 +184,19 @@ proof fn push_keeps_limits<Item: Owned>(
   prove every key, lane in after.lanes {
     every at, ticket in lane.tickets() {
       (if queue.policy.is_unrestricted(key) {
-        queue.policy.allowed_last_pass(key, ticket.0, after.released, queue.outset)
+        queue.policy.allowed_last_pass(key, ticket.turn, after.released, queue.outset)
       })
         and if queue.policy.max_slip is some(most) {
-          times_passed(ticket.0, after.released) <= queue.outset.slip_limit(ticket.0, most)
+          times_passed(ticket.turn, after.released) <= queue.outset.slip_limit(ticket.turn, most)
         }
     }
   } by {
     if at < before.tickets(key).size {
       // This item was already waiting.
-      prove before.lanes.has(key) and before.lanes[key].tickets()[at].0 == ticket.0
+      prove before.lanes.has(key) and before.lanes[key].tickets()[at].turn == ticket.turn
     } else {
       // This is the new one, which nothing has passed.
-      prove ticket.0 == before.arrivals and times_passed(ticket.0, before.released) == 0
+      prove ticket.turn == before.arrivals and times_passed(ticket.turn, before.released) == 0
     }
   }
 }

@@ -40,20 +40,20 @@ test "an item that an earlier version of its type saved is upgraded, once" {
   expect queue.next(start) == :item(Order { cents: 300 })
 }
 
-unique type Ticket { number: Int }
+unique type Voucher { number: Int }
 
-Ticket is Bytes
+Voucher is Bytes
 
-Ticket is StandIn {
+Voucher is StandIn {
   fn stand_in(self) -> Int { @number }
-  fn from_stand_in(take number: Int) -> Ticket? { Ticket { number } }
+  fn from_stand_in(take number: Int) -> Voucher? { Voucher { number } }
 }
 
 test "an item that's saved needn't be one that can be copied" {
-  var queue = Queue<Ticket>.new(Policy {})
-  queue.push(Ticket { number: 7 }, [])
-  queue = Queue<Ticket>.restore(queue.save())
-  expect queue.next(start) is :item(ticket) and ticket.number == 7
+  var queue = Queue<Voucher>.new(Policy {})
+  queue.push(Voucher { number: 7 }, [])
+  queue = Queue<Voucher>.restore(queue.save())
+  expect queue.next(start) is :item(voucher) and voucher.number == 7
 }
 
 data Assembly is Bytes { parts: List<Assembly> = [] }

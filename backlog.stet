@@ -10,7 +10,7 @@ type Entry<Item: Owned> {
   ticket: Ticket<Item>,
   // How many more times it has been passed over than the entry behind it. Keeping differences lets
   // a release pass a whole run of entries without visiting each one.
-  extra_passes: Size = 0,
+  extra_passes: Size,
 }
 
 pub type Lane<Item: Owned> {
@@ -236,10 +236,11 @@ pub fn Backlog.push(edit self, take item: Item, tags: [Text]) {
     if is_lane_key(other) and have_same_tags(other, tags) { same_tags_share_a_lane(other, key) }
   }
 
-  edit lane = @lanes.get_or_insert(key, Lane { entries: Deque() })
-  lane.entries.push_back(Entry { ticket: Ticket { turn: @arrivals, item, is_requested: false } })
+  ticket = Ticket { turn: @arrivals, item, is_requested: false }
   @arrivals += 1
   @size += 1
+  edit lane = @lanes.get_or_insert(key, Lane { entries: Deque() })
+  lane.push(ticket, passes: 0, @released, proof_only(@arrivals))
 }
 
 // Every item with its turn, in order of arrival.

@@ -1,208 +1,8 @@
-// The items that are waiting. Those with identical tags share a lane, and only leave from its
-// front, so whatever picks the lane can't change their order.
+// The items that are waiting. Those with identical tags share a lane.
 
 part proofs/backlog
 
-// A waiting item. Its turn is the number of items that arrived before it.
-pub data Ticket<Item: Owned> { turn: Size, item: Item, is_requested: Bool }
-
-type Entry<Item: Owned> {
-  ticket: Ticket<Item>,
-  // How many more times it has been passed over than the entry behind it. Keeping differences lets
-  // a release pass a whole run of entries without visiting each one.
-  extra_passes: Size,
-}
-
-pub type Lane<Item: Owned> {
-  entries: Deque<Entry<Item>>,
-  // How many times the item at the front has been passed over by one that arrived after it.
-  pub readonly passes: Size = 0,
-  // The turn of the oldest item that's requested.
-  oldest_request: Size? = none,
-}
-  claim is_oldest_request(@oldest_request, @entries.items())
-
-// The turn of the item at the front.
-pub fn Lane.turn(self) -> Size {
-  claim result == @tickets()[0].turn
-
-  @entries[0].ticket.turn
-}
-
-// Where requests put this lane in the order of release, lowest first. A requested item at the front
-// of its lane can go at once. One that's further back can't overtake, so the items ahead of it are
-// cleared next. Either way, the older request comes first. Every release compares this for every
-// lane, so it's one number and not a pair.
-pub fn Lane.request_rank(self) -> Int {
-  turn = @oldest_request else return Int.max_value()
-  if turn == @turn() { turn } else { Size.largest() + 1 + turn }
-}
-
-// Adds an entry at the back that has already been passed over this many times.
-fn Lane.push(
-  edit self,
-  take ticket: Ticket<Item>,
-  passes: Size,
-  released: ProofOnly<List<Size>>,
-  arrivals: ProofOnly<Size>,
-) {
-  proved require @is_sound(released, arrivals) and passes == times_passed(ticket.turn, released)
-  proved require ticket.turn < arrivals and every older in @tickets() { older.turn < ticket.turn }
-  claim @is_sound(released, arrivals)
-  claim identical(@tickets(), (old self).tickets() + [old ticket])
-
-  if edit @entries.last() is some(last) { last.extra_passes -= passes } else { @passes = passes }
-  if ticket.is_requested and @oldest_request is none { @oldest_request = ticket.turn }
-  @entries.push_back(Entry { ticket, extra_passes: passes })
-}
-
-// Counts a pass against every entry that arrived before this turn.
-fn Lane.pass(edit self, turn: Size, released: ProofOnly<List<Size>>, arrivals: ProofOnly<Size>) {
-  proved require @is_sound(released, arrivals)
-  claim @is_sound(released + [turn], arrivals)
-  claim identical(@tickets(), (old self).tickets())
-
-  var low: Size = 0, high = @entries.size
-  while low < high {
-    invariant every i in 0..low { @entries[i].ticket.turn < turn }
-    invariant every i in high..@entries.size { @entries[i].ticket.turn >= turn }
-
-    middle = (low + high) / 2
-    if @entries[middle].ticket.turn < turn { low = middle + 1 } else { high = middle }
-  }
-
-  if low == 0 { return }
-  @entries[low - 1].extra_passes += 1
-  @passes += 1
-}
-
-fn Lane.pop(edit self, released: ProofOnly<List<Size>>, arrivals: ProofOnly<Size>) -> Ticket<Item> {
-  proved require @is_sound(released, arrivals)
-  claim @is_sound(released, arrivals) and result.turn < arrivals
-  claim identical([result] + @tickets(), (old self).tickets())
-
-  entry = @entries.pop_front() else panic("no lane is empty")
-  @passes -= entry.extra_passes
-  if entry.ticket.is_requested { @oldest_request = find_oldest_request(@entries) }
-  take entry.ticket
-}
-
-fn find_oldest_request<Item: Owned>(entries: Deque<Entry<Item>>) -> Size? {
-  claim is_oldest_request(result, entries.items())
-
-  for entry in entries {
-    if entry.ticket.is_requested { return entry.ticket.turn }
-  }
-
-  none
-}
-
-// Removes the items with these turns, and returns their tickets, from the front.
-fn Lane.withdraw(
-  edit self,
-  turns: Set<Size>,
-  released: ProofOnly<List<Size>>,
-  arrivals: ProofOnly<Size>,
-) -> List<Ticket<Item>> {
-  proved require @is_sound(released, arrivals)
-
-  spec tickets = (old self).tickets()
-  claim @is_sound(released, arrivals)
-  claim identical(@tickets(), tickets.filter(ticket => not turns.has(ticket.turn)))
-  claim identical(result, tickets.filter(ticket => turns.has(ticket.turn)))
-  claim @entries.size + result.size == tickets.size
-
-  var kept = Lane<Item> { entries: Deque() }, withdrawn = List<Ticket<Item>>()
-  spec var done = 0
-  while not @entries.is_empty() {
-    invariant @is_sound(released, arrivals) and kept.is_sound(released, arrivals)
-    invariant done == kept.entries.size + withdrawn.size and done <= tickets.size
-    invariant identical(@tickets(), tickets[done..])
-    invariant identical(
-      kept.tickets(),
-      tickets[..done].filter(ticket => not turns.has(ticket.turn)),
-    )
-    invariant identical(withdrawn, tickets[..done].filter(ticket => turns.has(ticket.turn)))
-
-    passes = @passes
-    front = @pop(released, arrivals)
-    prove identical(tickets[done], front)
-    prove every ticket in tickets[..done] { ticket.turn < front.turn }
-    spec done += 1
-    if turns.has(front.turn) {
-      withdrawn.push(front)
-    } else {
-      kept.push(front, passes, released, arrivals)
-    }
-  }
-
-  self = kept
-  withdrawn
-}
-
-// Requests the items with these turns, and returns how many there are.
-fn Lane.request(
-  edit self,
-  turns: Set<Size>,
-  released: ProofOnly<List<Size>>,
-  arrivals: ProofOnly<Size>,
-) -> Size {
-  proved require @is_sound(released, arrivals)
-
-  spec tickets = (old self).tickets()
-  claim @is_sound(released, arrivals) and @entries.size == tickets.size
-  claim identical(@tickets(), with_requests(tickets, turns))
-  claim result == tickets.count(ticket => turns.has(ticket.turn))
-
-  var count: Size = 0
-  for at in 0..@entries.size {
-    invariant count == tickets[..at].count(ticket => turns.has(ticket.turn))
-    invariant @entries.size == tickets.size and every i, before in (old @entries).items() {
-      is_requested = before.ticket.is_requested or (i < at and turns.has(before.ticket.turn))
-      identical(@entries[i], Entry { ..before, ticket: Ticket { ..before.ticket, is_requested } })
-    }
-
-    if not turns.has(@entries[at].ticket.turn) { continue }
-    @entries[at].ticket.is_requested = true
-    count += 1
-  }
-
-  @oldest_request = find_oldest_request(@entries)
-  count
-}
-
-// An item that's waiting, its tags, sorted and without repeats, how many times it has been passed
-// over, and whether it's requested. The item and the tags are borrowed from the queue.
-pub data Waiting<Item: Owned> { item: read Item, tags: [Text], passes: Size, is_requested: Bool }
-
-// What a caller is shown of an item, with the turn that identifies it.
-pub data Listed<Item: Owned> { turn: Size, waiting: Waiting<Item> }
-
-// Each item with its turn, from the front.
-fn Lane.list(
-  self,
-  tags: [Text],
-  released: ProofOnly<List<Size>>,
-  arrivals: ProofOnly<Size>,
-) -> List<Listed<Item>> {
-  proved require @is_sound(released, arrivals)
-  claim result.size == @entries.size
-  claim every at, listed in result {
-    listed.turn == @tickets()[at].turn and listed.waiting.describes(tags, @tickets()[at], released)
-  }
-
-  var list = List<Listed<Item>>(), passes = @passes
-  for at, entry in @entries {
-    invariant list.size == at and passes == @passes_at(at, released)
-
-    ticket = entry.ticket
-    waiting = Waiting { item: ticket.item, tags, passes, is_requested: ticket.is_requested }
-    list.push(Listed { turn: ticket.turn, waiting })
-    passes -= entry.extra_passes
-  }
-
-  list
-}
+import ./lane { Lane, Listed, Ticket, Waiting, times_passed, with_requests }
 
 pub type Backlog<Item: Owned> {
   // A lane's key is its tags, sorted and without repeats. No lane is empty.
@@ -213,10 +13,10 @@ pub type Backlog<Item: Owned> {
   // stand-ins for those that passed its items.
   pub readonly released: ProofOnly<List<Size>>,
 }
-  claim @size == @lanes.map((_, lane) => lane.entries.size).sum()
+  claim @size == @lanes.map((_, lane) => lane.size()).sum()
   claim every turn in @released { turn < @arrivals }
   claim every key, lane in @lanes {
-    is_lane_key(key) and lane.entries.size > 0 and lane.is_sound(@released, @arrivals)
+    is_lane_key(key) and lane.size() > 0 and lane.is_sound(@released, @arrivals)
   }
   claim share_no_turns(@lanes)
 
@@ -239,7 +39,7 @@ pub fn Backlog.push(edit self, take item: Item, tags: [Text]) {
   ticket = Ticket { turn: @arrivals, item, is_requested: false }
   @arrivals += 1
   @size += 1
-  edit lane = @lanes.get_or_insert(key, Lane { entries: Deque() })
+  edit lane = @lanes.get_or_insert(key, Lane.new())
   lane.push(ticket, passes: 0, @released, proof_only(@arrivals))
 }
 
@@ -259,7 +59,7 @@ pub fn Backlog.list(self) -> List<Listed<Item>> {
 
   var list = List<Listed<Item>>()
   for at in 0..@lanes.size {
-    invariant list.size == @lanes.entry_list()[..at].sum(each => each.value.entries.size)
+    invariant list.size == @lanes.entry_list()[..at].sum(each => each.value.size())
     invariant every listed in list { @is_waiting(listed) }
     invariant every i in 0..at {
       every ticket in @lanes.value_at(i).tickets() {
@@ -322,7 +122,7 @@ pub fn Backlog.pop(edit self, key: [Text]) -> Item {
   spec turn = @lanes[key].turn()
   edit lane = @lanes[key]
   ticket = lane.pop(@released, proof_only(@arrivals))
-  if lane.entries.is_empty() { _ = @lanes.swap_remove(key) }
+  if lane.is_empty() { _ = @lanes.swap_remove(key) }
   spec before = @lanes
   for _, edit other in @lanes {
     invariant every each: List<Text> {
@@ -336,7 +136,7 @@ pub fn Backlog.pop(edit self, key: [Text]) -> Item {
         }
     }
 
-    invariant @lanes.map((_, each) => each.entries.size).sum() == @size - 1
+    invariant @lanes.map((_, each) => each.size()).sum() == @size - 1
 
     other.pass(ticket.turn, @released, proof_only(@arrivals))
   }
@@ -367,7 +167,7 @@ pub fn Backlog.turns_where(self, test: fn(Item, [Text]) -> Bool) -> Set<Size> {
   prove every tags, lane in @lanes {
     every ticket in lane.tickets() {
       every listed in list {
-        if listed.turn == ticket.turn { listed.waiting.describes(tags, ticket, @released) }
+        if listed.turn == ticket.turn { listed.describes(tags, ticket, @released) }
       }
     }
   }
@@ -407,13 +207,13 @@ pub fn Backlog.withdraw(edit self, turns: Set<Size>) -> List<Ticket<Item>> {
       }
     }
 
-    invariant @lanes.map((_, each) => each.entries.size).sum() + withdrawn.size == @size
+    invariant @lanes.map((_, each) => each.size()).sum() + withdrawn.size == @size
 
     withdrawn.append(lane.withdraw(turns, @released, proof_only(@arrivals)))
   }
 
   spec thinned = @lanes
-  @lanes.retain((_, lane) => not lane.entries.is_empty())
+  @lanes.retain((_, lane) => not lane.is_empty())
   prove every key, lane in @lanes { thinned.has(key) and identical(lane, thinned[key]) }
   prove every key, _ in @lanes { thinned[key].is_sound(@released, @arrivals) }
   prove has_no_new_turns(@lanes, old @lanes)
@@ -443,7 +243,7 @@ pub fn Backlog.request(edit self, turns: Set<Size>) -> Size {
         }
     }
 
-    invariant @lanes.map((_, each) => each.entries.size).sum() == @size
+    invariant @lanes.map((_, each) => each.size()).sum() == @size
     invariant count == (old @lanes).entry_list()[..at]
       .sum(each => each.value.tickets().count(ticket => turns.has(ticket.turn)))
 
@@ -491,9 +291,9 @@ pub fn Backlog.restore(saved: SavedBacklog, take items: List<Item>) -> Backlog<I
   var lanes = Map<List<Text>, Lane<Item>>()
   released: ProofOnly<List<Size>> = proof_only(passing_turns(saved.entries, 0))
   for at, item in take items {
-    invariant lanes.map((_, each) => each.entries.size).sum() == at
+    invariant lanes.map((_, each) => each.size()).sum() == at
     invariant every key, each in lanes {
-      is_lane_key(key) and each.entries.size > 0 and each.is_sound(released, arrivals)
+      is_lane_key(key) and each.size() > 0 and each.is_sound(released, arrivals)
     }
 
     invariant every _, each in lanes {
@@ -505,7 +305,7 @@ pub fn Backlog.restore(saved: SavedBacklog, take items: List<Item>) -> Backlog<I
     invariant share_no_turns(lanes)
 
     entry = saved.entries[at]
-    edit lane = lanes.get_or_insert(try keys.get(entry.tag_set), Lane { entries: Deque() })
+    edit lane = lanes.get_or_insert(try keys.get(entry.tag_set), Lane.new())
 
     // Turns start again at the oldest item. Each release that passed that one and not this one had
     // arrived between them.
@@ -526,9 +326,6 @@ fn lane_key(tags: [Text]) -> List<Text> {
 }
 
 // The claims above are written in terms of these definitions, which are never compiled.
-
-// The ticket of each entry, from the front.
-pub spec fn Lane.tickets(self) -> [Ticket<Item>] { @entries.items().map(entry => entry.ticket) }
 
 pub spec fn Backlog.tickets(self, key: [Text]) -> [Ticket<Item>] {
   if @lanes.get(key) is some(lane) { lane.tickets() } else { [] }
@@ -580,38 +377,9 @@ pub spec fn Backlog.has_requested(self, before: Backlog<Item>, turns: Set<Size>)
   }
 }
 
-spec fn with_requests<Item: Owned>(tickets: [Ticket<Item>], turns: Set<Size>) -> [Ticket<Item>] {
-  tickets.map(ticket => Ticket {
-    ..ticket,
-    is_requested: ticket.is_requested or turns.has(ticket.turn),
-  })
-}
-
 // How many waiting items have one of these turns.
 pub spec fn Backlog.count_of(self, turns: Set<Size>) -> Int {
   @lanes.entry_list().sum(each => each.value.tickets().count(ticket => turns.has(ticket.turn)))
-}
-
-pub spec fn Lane.has_request(self) -> Bool {
-  any ticket in @tickets() { ticket.is_requested }
-}
-
-// Whether releasing this lane's front item is fair to each request in the other lane. One at the
-// front gives way only to an older request that goes at once. One that's further back gives way to
-// any request that goes at once, or to clearing the way for an older one.
-pub spec fn Lane.respects_requests_in(self, other: Lane<Item>) -> Bool {
-  every other_at, request in other.tickets() {
-    if request.is_requested {
-      any at, own in @tickets() {
-        own.is_requested
-          and if other_at == 0 {
-            at == 0 and own.turn <= request.turn
-          } else {
-            at == 0 or own.turn <= request.turn
-          }
-      }
-    }
-  }
 }
 
 // The list is in order of arrival, and has every item with one of these turns.
@@ -643,20 +411,8 @@ pub spec fn has_no_new_turns<Item: Owned>(
 // An item with this turn is waiting, and has the tags, passes and request that are listed for it.
 pub spec fn Backlog.is_waiting(self, listed: Listed<Item>) -> Bool {
   any ticket in @tickets(listed.waiting.tags) {
-    ticket.turn == listed.turn and listed.waiting.describes(listed.waiting.tags, ticket, @released)
+    listed.describes(listed.waiting.tags, ticket, @released)
   }
-}
-
-spec fn Waiting.describes(self, tags: [Text], ticket: Ticket<Item>, released: [Size]) -> Bool {
-  identical<Item>(@item, ticket.item)
-    and @tags == tags
-    and @passes == times_passed(ticket.turn, released)
-    and @is_requested == ticket.is_requested
-}
-
-// How many items that arrived after this turn have been released.
-pub spec fn times_passed(turn: Int, released: [Size]) -> Int {
-  released.count(other => other > turn)
 }
 
 pub spec fn is_lane_key(tags: [Text]) -> Bool {

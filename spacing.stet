@@ -5,11 +5,10 @@ pub module
 part laws, promises, saving, proofs/spacing
 
 import bytes { Anywhere, Bytes }
-import ./backlog {
-  Backlog, SavedBacklog, Ticket, has_no_new_turns, ranks_follow_requests, times_passed,
-}
+import ./backlog { Backlog, SavedBacklog, has_no_new_turns, ranks_follow_requests }
 import ./envelope
 import ./history { History, SavedRelease }
+import ./lane { Ticket, times_passed }
 import ./mix { Balance }
 import ./releases {
   Release, Stamp, count_breaches, count_within, is_about, is_carried_over, is_no_later, is_set_back,
@@ -25,7 +24,7 @@ pub type Count = rules.Count
 pub type Period = rules.Period
 pub type Mix = mix.Mix
 pub type MixError = mix.MixError
-pub type Waiting<Item: Owned> = backlog.Waiting<Item>
+pub type Waiting<Item: Owned> = lane.Waiting<Item>
 
 pub data Policy {
   rules: List<Rule> = [],

@@ -1,6 +1,6 @@
 // The items that are waiting. Those with identical tags share a lane.
 
-part proofs/backlog
+part backlog_promises, backlog_saving, proofs/backlog
 
 import ./lane { Lane, Listed, Ticket, Waiting, times_passed, with_requests }
 
@@ -262,165 +262,10 @@ pub fn Backlog.request(edit self, turns: Set<Size>) -> Size {
   count
 }
 
-// All that's saved of the waiting items but the items themselves. The entries are in order of
-// arrival, and each has the index of its tags in `tag_sets`.
-pub data SavedBacklog { tag_sets: List<List<Text>>, entries: List<SavedEntry> }
-pub data SavedEntry { tag_set: Size, passes: Size, is_requested: Bool = false }
-
-pub fn SavedBacklog.of<Item: Owned>(waiting: [Waiting<Item>]) -> SavedBacklog {
-  var indexes = Map<List<Text>, Size>(), entries = List<SavedEntry>()
-  for each in waiting {
-    tag_set = indexes.get_or_insert(each.tags, indexes.size)
-    entries.push(SavedEntry { tag_set, passes: each.passes, is_requested: each.is_requested })
-  }
-
-  SavedBacklog { tag_sets: indexes.keys(), entries }
-}
-
-// Returns none if no backlog would have been saved that way.
-pub fn Backlog.restore(saved: SavedBacklog, take items: List<Item>) -> Backlog<Item>? {
-  require items.size == saved.entries.size
-
-  // Whatever passed an item passed all the older ones too.
-  if not saved.entries.map(entry => -entry.passes).is_sorted() { return none }
-  most_passes = saved.entries.first()?.passes else 0
-  arrivals = try Size.of(items.size + most_passes)
-  proof passes_are_restored(saved.entries, 0)
-  keys = saved.tag_sets.map(tags => lane_key(tags))
-
-  var lanes = Map<List<Text>, Lane<Item>>()
-  released: ProofOnly<List<Size>> = proof_only(passing_turns(saved.entries, 0))
-  for at, item in take items {
-    invariant lanes.map((_, each) => each.size()).sum() == at
-    invariant every key, each in lanes {
-      is_lane_key(key) and each.size() > 0 and each.is_sound(released, arrivals)
-    }
-
-    invariant every _, each in lanes {
-      every ticket in each.tickets() {
-        at > 0 and ticket.turn <= restored_turn(saved.entries, at - 1)
-      }
-    }
-
-    invariant share_no_turns(lanes)
-
-    entry = saved.entries[at]
-    edit lane = lanes.get_or_insert(try keys.get(entry.tag_set), Lane.new())
-
-    // Turns start again at the oldest item. Each release that passed that one and not this one had
-    // arrived between them.
-    turn = at + most_passes - entry.passes
-    ticket = Ticket { turn, item, is_requested: entry.is_requested }
-    lane.push(ticket, entry.passes, released, proof_only(arrivals))
-  }
-
-  Backlog { lanes, size: saved.entries.size, arrivals, released }
-}
-
 fn lane_key(tags: [Text]) -> List<Text> {
   claim is_lane_key(result) and have_same_tags(result, tags)
 
   var key = tags.sorted()
   key.dedup()
   key
-}
-
-// The claims above are written in terms of these definitions, which are never compiled.
-
-pub spec fn Backlog.tickets(self, key: [Text]) -> [Ticket<Item>] {
-  if @lanes.get(key) is some(lane) { lane.tickets() } else { [] }
-}
-
-// The item is at the back of the lane for its tags, unrequested, and every other item is as it was.
-pub spec fn Backlog.has_pushed(self, before: Backlog<Item>, tags: [Text], item: Item) -> Bool {
-  @arrivals == before.arrivals + 1 and @released == before.released and every key: List<Text> {
-    if is_lane_key(key) and have_same_tags(key, tags) {
-      pushed = Ticket { turn: before.arrivals, item, is_requested: false }
-      identical(@tickets(key), before.tickets(key) + [pushed])
-    } else {
-      identical(@tickets(key), before.tickets(key))
-    }
-  }
-}
-
-// The item has left the front of this lane, and every other item is as it was.
-pub spec fn Backlog.has_popped(self, before: Backlog<Item>, key: [Text], item: Item) -> Bool {
-  tickets = before.tickets(key)
-  tickets.size > 0
-    and identical(tickets[0].item, item)
-    and identical(@tickets(key), tickets[1..])
-    and (every other: List<Text> {
-      other == key or identical(@tickets(other), before.tickets(other))
-    })
-    and @released == before.released + [tickets[0].turn]
-    and @arrivals == before.arrivals
-}
-
-pub spec fn Backlog.selects(self, turns: Set<Size>, test: fn(Item, [Text]) -> Bool) -> Bool {
-  every tags, lane in @lanes {
-    every ticket in lane.tickets() { turns.has(ticket.turn) == test(ticket.item, tags) }
-  }
-}
-
-// Each lane has lost just the items with these turns. Nothing has been released, so no item's
-// passes have changed.
-pub spec fn Backlog.has_withdrawn(self, before: Backlog<Item>, turns: Set<Size>) -> Bool {
-  @arrivals == before.arrivals and @released == before.released and every key: List<Text> {
-    identical(@tickets(key), before.tickets(key).filter(ticket => not turns.has(ticket.turn)))
-  }
-}
-
-// The items with these turns are now requested, and nothing else about any item has changed.
-pub spec fn Backlog.has_requested(self, before: Backlog<Item>, turns: Set<Size>) -> Bool {
-  @arrivals == before.arrivals and @released == before.released and every key: List<Text> {
-    identical(@tickets(key), with_requests(before.tickets(key), turns))
-  }
-}
-
-// How many waiting items have one of these turns.
-pub spec fn Backlog.count_of(self, turns: Set<Size>) -> Int {
-  @lanes.entry_list().sum(each => each.value.tickets().count(ticket => turns.has(ticket.turn)))
-}
-
-// The list is in order of arrival, and has every item with one of these turns.
-pub spec fn Backlog.lists_all_of(self, list: [Ticket<Item>], turns: Set<Size>) -> Bool {
-  (every j in 0..list.size {
-    every i in 0..j { list[i].turn <= list[j].turn }
-  })
-    and every _, lane in @lanes {
-      every ticket in lane.tickets() {
-        if turns.has(ticket.turn) {
-          any listed in list { identical(listed, ticket) }
-        }
-      }
-    }
-}
-
-pub spec fn has_no_new_turns<Item: Owned>(
-  lanes: Map<List<Text>, Lane<Item>>,
-  before: Map<List<Text>, Lane<Item>>,
-) -> Bool {
-  opaque
-  every key, lane in lanes {
-    before.has(key) and every ticket in lane.tickets() {
-      any earlier in before[key].tickets() { earlier.turn == ticket.turn }
-    }
-  }
-}
-
-// An item with this turn is waiting, and has the tags, passes and request that are listed for it.
-pub spec fn Backlog.is_waiting(self, listed: Listed<Item>) -> Bool {
-  any ticket in @tickets(listed.waiting.tags) {
-    listed.describes(listed.waiting.tags, ticket, @released)
-  }
-}
-
-pub spec fn is_lane_key(tags: [Text]) -> Bool {
-  every j in 0..tags.size {
-    every i in 0..j { tags[i] < tags[j] }
-  }
-}
-
-pub spec fn have_same_tags(a: [Text], b: [Text]) -> Bool {
-  (every tag in a { b.has(tag) }) and every tag in b { a.has(tag) }
 }

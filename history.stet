@@ -37,26 +37,24 @@ pub type History {
   pub readonly rules: List<Rule>,
   // Each tag's releases, oldest first, less some that no rule can count any more.
   stamps: Map<Text, List<Stamp>>,
-  position: Size,
-  // The time of the last release, or at first the earliest time that there is.
-  pub readonly last_time: Moment,
+  // The earliest stamp that the next release could get: the next position, at the time of the last
+  // release, or at first the earliest time that there is. So a release that no rule counts at the
+  // frontier can't count against any that's still to come, and may be forgotten.
+  pub readonly frontier: Stamp,
   // How many more releases and stamps, taken together, to record before forgetting old ones again.
   until_sweep: Int,
   // Each release, less the tags that were forgotten at a restore, a change of rules or a
   // correction of the time.
   pub readonly log: ProofOnly<List<Release>>,
 }
-  claim @position == @log.size
+  claim @frontier.position == @log.size
   claim every at, release in @log { release.stamp.position == at }
   claim every j in 0..@log.size {
     every i in 0..j { @log[i].stamp.time <= @log[j].stamp.time }
   }
-  claim @last_time == if @log.last() is some(last) { last.stamp.time } else { earliest_time }
+  claim @frontier.time == if @log.last() is some(last) { last.stamp.time } else { earliest_time }
   claim every tag: Text {
-    stands_for(stamps_of(@stamps, tag), @log, @rules, tag, Stamp {
-      position: @position,
-      time: @last_time,
-    })
+    stands_for(stamps_of(@stamps, tag), @log, @rules, tag, @frontier)
   }
 
 pub fn History.new(take rules: List<Rule>) -> History {
@@ -65,20 +63,19 @@ pub fn History.new(take rules: List<Rule>) -> History {
   History {
     rules,
     stamps: Map(),
-    position: 0,
-    last_time: earliest_time,
+    frontier: Stamp { position: 0, time: earliest_time },
     until_sweep: 0,
     log: proof_only([]),
   }
 }
 
-// The stamp that a release would get now. If the clock has been set back, time stands still until
-// it catches up.
+// The stamp that a release would get now, which is the frontier moved on to the caller's time.
+// While the caller's clock is behind the frontier, time stands still.
 pub fn History.stamp(self, now: Moment) -> Stamp {
   claim result.position == @log.size
   claim result.time == if @log.last() is some(last) { max(now, last.stamp.time) } else { now }
 
-  Stamp { position: @position, time: max(now, @last_time) }
+  Stamp { ..@frontier, time: max(now, @frontier.time) }
 }
 
 pub fn History.record(edit self, tags: [Text], now: Moment) {
@@ -87,7 +84,6 @@ pub fn History.record(edit self, tags: [Text], now: Moment) {
   claim @log == old @log + [Release { tags, stamp: (old self).stamp(now) }]
 
   stamp = @stamp(now)
-  spec since = Stamp { position: @position, time: @last_time }
   for at, tag in tags {
     invariant every other: Text {
       stamps_of(@stamps, other)
@@ -102,18 +98,18 @@ pub fn History.record(edit self, tags: [Text], now: Moment) {
   }
 
   @log = proof_only(@log + [Release { tags, stamp }])
-  @position += 1
-  @last_time = stamp.time
-  spec next = Stamp { position: @position, time: @last_time }
-  prove every tag: Text { stands_for(stamps_of(@stamps, tag), @log, @rules, tag, next) } by {
+  @frontier = Stamp { ..stamp, position: stamp.position + 1 }
+  prove every tag: Text {
+    stands_for(stamps_of(@stamps, tag), @log, @rules, tag, @frontier)
+  } by {
     recording_is_safe(
       stamps_of(old @stamps, tag),
       old @log,
       @rules,
       tag,
-      since,
+      old @frontier,
       Release { tags, stamp },
-      next,
+      @frontier,
     )
   }
 
@@ -129,13 +125,19 @@ pub fn History.set_rules(edit self, take rules: List<Rule>) {
 
   // A sweep visits every stamp, and only different rules could count one that has left its window.
   if rules != @rules { @sweep() }
-  spec current = Stamp { position: @position, time: @last_time }
-  @log = proof_only(only_counted(@log, @rules, current))
+  @log = proof_only(only_counted(@log, @rules, @frontier))
   @rules = rules
   prove every tag: Text {
-    stands_for(stamps_of(@stamps, tag), @log, @rules, tag, current)
+    stands_for(stamps_of(@stamps, tag), @log, @rules, tag, @frontier)
   } by {
-    changing_rules_is_safe(stamps_of(old @stamps, tag), old @log, old @rules, tag, current, @rules)
+    changing_rules_is_safe(
+      stamps_of(old @stamps, tag),
+      old @log,
+      old @rules,
+      tag,
+      @frontier,
+      @rules,
+    )
   }
 }
 
@@ -146,7 +148,6 @@ pub fn History.set_back(edit self, true_time: Moment) {
 
   // Without this, whether a release came back into its window would depend on the last sweep.
   @sweep()
-  spec current = Stamp { position: @position, time: @last_time }
   spec swept = @stamps
   for _, edit stamps in @stamps {
     invariant every tag: Text {
@@ -161,12 +162,19 @@ pub fn History.set_back(edit self, true_time: Moment) {
     stamps = stamps.map(stamp => Stamp { ..stamp, time: min(stamp.time, true_time) })
   }
 
-  @log = proof_only(capped_log(only_counted(@log, @rules, current), true_time))
-  @last_time = min(@last_time, true_time)
+  @log = proof_only(capped_log(only_counted(@log, @rules, @frontier), true_time))
+  @frontier.time = min(@frontier.time, true_time)
   prove every tag: Text {
-    stands_for(stamps_of(@stamps, tag), @log, @rules, tag, capped(current, true_time))
+    stands_for(stamps_of(@stamps, tag), @log, @rules, tag, @frontier)
   } by {
-    setting_back_is_safe(stamps_of(old @stamps, tag), old @log, @rules, tag, current, true_time)
+    setting_back_is_safe(
+      stamps_of(old @stamps, tag),
+      old @log,
+      @rules,
+      tag,
+      old @frontier,
+      true_time,
+    )
   }
 }
 
@@ -176,13 +184,9 @@ pub fn History.set_back(edit self, true_time: Moment) {
 fn History.sweep(edit self) {
   claim @rules == old @rules and @log == old @log
   claim every tag: Text {
-    stamps_of(@stamps, tag) == still_counted(stamps_of(old @stamps, tag), @rules, tag, Stamp {
-      position: @position,
-      time: @last_time,
-    })
+    stamps_of(@stamps, tag) == still_counted(stamps_of(old @stamps, tag), @rules, tag, @frontier)
   }
 
-  current = Stamp { position: @position, time: @last_time }
   var kept = 0
   for tag, edit stamps in @stamps {
     invariant every other: Text {
@@ -190,11 +194,11 @@ fn History.sweep(edit self) {
         == if _rest.has(other) {
           stamps_of(old @stamps, other)
         } else {
-          still_counted(stamps_of(old @stamps, other), @rules, other, current)
+          still_counted(stamps_of(old @stamps, other), @rules, other, @frontier)
         }
     }
 
-    stamps.retain(stamp => is_counted(@rules, tag, stamp, current))
+    stamps.retain(stamp => is_counted(@rules, tag, stamp, @frontier))
     stamps.shrink_to_fit()
     kept += stamps.size
   }
@@ -202,13 +206,13 @@ fn History.sweep(edit self) {
   @stamps.retain((_, stamps) => not stamps.is_empty())
   @until_sweep = kept
   prove every tag: Text {
-    stamps_of(@stamps, tag) == still_counted(stamps_of(old @stamps, tag), @rules, tag, current)
+    stamps_of(@stamps, tag) == still_counted(stamps_of(old @stamps, tag), @rules, tag, @frontier)
   }
 
   prove every tag: Text {
-    stands_for(stamps_of(@stamps, tag), @log, @rules, tag, current)
+    stands_for(stamps_of(@stamps, tag), @log, @rules, tag, @frontier)
   } by {
-    sweeping_is_safe(stamps_of(old @stamps, tag), @log, @rules, tag, current)
+    sweeping_is_safe(stamps_of(old @stamps, tag), @log, @rules, tag, @frontier)
   }
 }
 
@@ -218,15 +222,14 @@ pub data SavedRelease { skipped: Size, time: Moment, tags: Set<Text> }
 
 // The releases that a rule still counts, oldest first.
 pub fn History.save(self) -> List<SavedRelease> {
-  if @position == 0 { return [] }
+  if @frontier.position == 0 { return [] }
 
   // The last release is always saved, since the next one's place and time follow from it.
   var counted = Map<Stamp, List<Text>>()
-  counted[Stamp { position: @position - 1, time: @last_time }] = []
-  current = Stamp { position: @position, time: @last_time }
+  counted[Stamp { ..@frontier, position: @frontier.position - 1 }] = []
   for tag, stamps in @stamps {
     for stamp in stamps {
-      if is_counted(@rules, tag, stamp, current) { counted.get_or_insert(stamp, []).push(tag) }
+      if is_counted(@rules, tag, stamp, @frontier) { counted.get_or_insert(stamp, []).push(tag) }
     }
   }
 
@@ -244,8 +247,8 @@ pub fn History.restore(take rules: List<Rule>, releases: [SavedRelease]) -> Hist
 
   var history = History.new(rules)
   for release in releases {
-    if release.time < history.last_time { return none }
-    if Size.of(history.position + release.skipped + 1) is none { return none }
+    if release.time < history.frontier.time { return none }
+    if Size.of(history.frontier.position + release.skipped + 1) is none { return none }
     history.skip(release.skipped)
     history.record(release.tags.keys(), release.time)
   }
@@ -257,12 +260,12 @@ pub fn History.restore(take rules: List<Rule>, releases: [SavedRelease]) -> Hist
 fn History.skip(edit self, count: Size) {
   claim @rules == old @rules
 
-  spec since = Stamp { position: @position, time: @last_time }
-  @position += count
-  @log = proof_only(padded(@log, @position, @last_time))
-  spec next = Stamp { position: @position, time: @last_time }
-  prove every tag: Text { stands_for(stamps_of(@stamps, tag), @log, @rules, tag, next) } by {
-    waiting_is_safe(stamps_of(@stamps, tag), old @log, @rules, tag, since, next)
+  @frontier.position += count
+  @log = proof_only(padded(@log, @frontier.position, @frontier.time))
+  prove every tag: Text {
+    stands_for(stamps_of(@stamps, tag), @log, @rules, tag, @frontier)
+  } by {
+    waiting_is_safe(stamps_of(@stamps, tag), old @log, @rules, tag, old @frontier, @frontier)
   }
 }
 
@@ -286,22 +289,8 @@ fn History.blocker(self, rule: Rule, tag: Str, now: Moment) -> Stamp? {
         and held.size >= rule.limit
         and is_within(rule.window, held[held.size - rule.limit], @stamp(time)))
   } by {
-    counts_agree(
-      held,
-      @log,
-      @rules,
-      tag,
-      Stamp { position: @position, time: @last_time },
-      rule,
-      @stamp(time),
-    )
-    one_stamp_decides(
-      held,
-      Stamp { position: @position, time: @last_time },
-      rule.window,
-      @stamp(time),
-      rule.limit,
-    )
+    counts_agree(held, @log, @rules, tag, @frontier, rule, @stamp(time))
+    one_stamp_decides(held, @frontier, rule.window, @stamp(time), rule.limit)
   }
 
   if not rule.scope.covers(tag) { return none }

@@ -142,7 +142,7 @@ pub fn Queue.correct_time(edit self, true_time: Moment) {
   // a wait within one period of the last release.
   claim every release in @history.log { release.stamp.time <= true_time }
 
-  if @history.last_time <= true_time { return }
+  if @history.frontier.time <= true_time { return }
   @history.set_back(true_time)
   @outset = proof_only(Outset { ..@outset, position: @history.log.size })
 }

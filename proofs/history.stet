@@ -18,12 +18,12 @@ spec fn stands_for(
   log: [Release],
   rules: [Rule],
   tag: Text,
-  since: Stamp,
+  frontier: Stamp,
 ) -> Bool {
   opaque
-  is_in_order(stamps, since)
-    and still_counted(stamps, rules, tag, since)
-      == still_counted(logged(log, tag), rules, tag, since)
+  is_in_order(stamps, frontier)
+    and still_counted(stamps, rules, tag, frontier)
+      == still_counted(logged(log, tag), rules, tag, frontier)
 }
 
 spec fn logged(log: [Release], tag: Text) -> [Stamp] {
@@ -36,14 +36,14 @@ spec fn stamps_of(stamps: Map<Text, List<Stamp>>, tag: Text) -> [Stamp] {
   if stamps.get(tag) is some(found) { found } else { [] }
 }
 
-spec fn still_counted(stamps: [Stamp], rules: [Rule], tag: Text, since: Stamp) -> [Stamp] {
-  stamps.filter(stamp => would_count(rules, tag, stamp, since))
+spec fn still_counted(stamps: [Stamp], rules: [Rule], tag: Text, frontier: Stamp) -> [Stamp] {
+  stamps.filter(stamp => would_count(rules, tag, stamp, frontier))
 }
 
-spec fn only_counted(log: [Release], rules: [Rule], since: Stamp) -> [Release] {
+spec fn only_counted(log: [Release], rules: [Rule], frontier: Stamp) -> [Release] {
   log.map(past => Release {
     ..past,
-    tags: past.tags.filter(tag => would_count(rules, tag, past.stamp, since)),
+    tags: past.tags.filter(tag => would_count(rules, tag, past.stamp, frontier)),
   })
 }
 
@@ -77,24 +77,25 @@ spec fn padded(log: [Release], size: Size, time: Moment) -> [Release] {
   padded(log, size - 1, time) + [Release { tags: [], stamp: Stamp { position: size - 1, time } }]
 }
 
-// From `since` on, every rule about the tag counts as many of the stamps as it would of the log.
+// From the frontier on, every rule about the tag counts as many of the stamps as it would of the
+// log.
 proof fn counts_agree(
   stamps: [Stamp],
   log: [Release],
   rules: [Rule],
   tag: Text,
-  since: Stamp,
+  frontier: Stamp,
   rule: Rule,
   end: Stamp,
 ) {
-  require stands_for(stamps, log, rules, tag, since), rules.has(rule), is_no_later(since, end)
+  require stands_for(stamps, log, rules, tag, frontier), rules.has(rule), is_no_later(frontier, end)
   claim if is_about(rule.scope, tag) {
     stamps_within(stamps, rule.window, end) == count_within(log, tag, rule.window, end)
   }
 
   if not is_about(rule.scope, tag) { return }
-  window_holds_only_counted(stamps, rules, tag, since, rule, end)
-  window_holds_only_counted(logged(log, tag), rules, tag, since, rule, end)
+  window_holds_only_counted(stamps, rules, tag, frontier, rule, end)
+  window_holds_only_counted(logged(log, tag), rules, tag, frontier, rule, end)
   logged_counts_alike(log, tag, rule.window, end)
 }
 
@@ -102,12 +103,12 @@ proof fn window_holds_only_counted(
   stamps: [Stamp],
   rules: [Rule],
   tag: Text,
-  since: Stamp,
+  frontier: Stamp,
   rule: Rule,
   end: Stamp,
 ) {
-  require rules.has(rule), is_about(rule.scope, tag), is_no_later(since, end)
-  claim stamps_within(still_counted(stamps, rules, tag, since), rule.window, end)
+  require rules.has(rule), is_about(rule.scope, tag), is_no_later(frontier, end)
+  claim stamps_within(still_counted(stamps, rules, tag, frontier), rule.window, end)
     == stamps_within(stamps, rule.window, end)
 }
 
@@ -119,12 +120,12 @@ proof fn nothing_is_counted_again(
   stamps: [Stamp],
   rules: [Rule],
   tag: Text,
-  since: Stamp,
-  next: Stamp,
+  frontier: Stamp,
+  new_frontier: Stamp,
 ) {
-  require is_no_later(since, next)
-  claim still_counted(still_counted(stamps, rules, tag, since), rules, tag, next)
-    == still_counted(stamps, rules, tag, next)
+  require is_no_later(frontier, new_frontier)
+  claim still_counted(still_counted(stamps, rules, tag, frontier), rules, tag, new_frontier)
+    == still_counted(stamps, rules, tag, new_frontier)
 }
 
 proof fn waiting_is_safe(
@@ -132,15 +133,15 @@ proof fn waiting_is_safe(
   log: [Release],
   rules: [Rule],
   tag: Text,
-  since: Stamp,
-  next: Stamp,
+  frontier: Stamp,
+  new_frontier: Stamp,
 ) {
-  require stands_for(stamps, log, rules, tag, since), is_no_later(since, next)
-  claim stands_for(stamps, log, rules, tag, next)
+  require stands_for(stamps, log, rules, tag, frontier), is_no_later(frontier, new_frontier)
+  claim stands_for(stamps, log, rules, tag, new_frontier)
 
   // On both sides, what's counted later follows from what's counted now.
-  nothing_is_counted_again(stamps, rules, tag, since, next)
-  nothing_is_counted_again(logged(log, tag), rules, tag, since, next)
+  nothing_is_counted_again(stamps, rules, tag, frontier, new_frontier)
+  nothing_is_counted_again(logged(log, tag), rules, tag, frontier, new_frontier)
 }
 
 proof fn recording_is_safe(
@@ -148,30 +149,36 @@ proof fn recording_is_safe(
   log: [Release],
   rules: [Rule],
   tag: Text,
-  since: Stamp,
+  frontier: Stamp,
   release: Release,
-  next: Stamp,
+  new_frontier: Stamp,
 ) {
-  require stands_for(stamps, log, rules, tag, since)
-  require is_no_later(since, release.stamp), is_no_later(release.stamp, next)
+  require stands_for(stamps, log, rules, tag, frontier)
+  require is_no_later(frontier, release.stamp), is_no_later(release.stamp, new_frontier)
   claim stands_for(
     if release.tags.has(tag) { stamps + [release.stamp] } else { stamps },
     log + [release],
     rules,
     tag,
-    next,
+    new_frontier,
   )
 
-  waiting_is_safe(stamps, log, rules, tag, since, next)
+  waiting_is_safe(stamps, log, rules, tag, frontier, new_frontier)
 }
 
-proof fn sweeping_is_safe(stamps: [Stamp], log: [Release], rules: [Rule], tag: Text, since: Stamp) {
-  require stands_for(stamps, log, rules, tag, since)
-  claim stands_for(still_counted(stamps, rules, tag, since), log, rules, tag, since)
+proof fn sweeping_is_safe(
+  stamps: [Stamp],
+  log: [Release],
+  rules: [Rule],
+  tag: Text,
+  frontier: Stamp,
+) {
+  require stands_for(stamps, log, rules, tag, frontier)
+  claim stands_for(still_counted(stamps, rules, tag, frontier), log, rules, tag, frontier)
 
-  kept = still_counted(stamps, rules, tag, since)
-  prove is_in_order(kept, since)
-  nothing_is_counted_again(stamps, rules, tag, since, since)
+  kept = still_counted(stamps, rules, tag, frontier)
+  prove is_in_order(kept, frontier)
+  nothing_is_counted_again(stamps, rules, tag, frontier, frontier)
 }
 
 // After a sweep, the stamps are exactly those of the log that carries over, so they suit any rules.
@@ -180,30 +187,30 @@ proof fn changing_rules_is_safe(
   log: [Release],
   rules: [Rule],
   tag: Text,
-  since: Stamp,
+  frontier: Stamp,
   new_rules: [Rule],
 ) {
-  require stands_for(stamps, log, rules, tag, since)
+  require stands_for(stamps, log, rules, tag, frontier)
   claim stands_for(
-    still_counted(stamps, rules, tag, since),
-    only_counted(log, rules, since),
+    still_counted(stamps, rules, tag, frontier),
+    only_counted(log, rules, frontier),
     new_rules,
     tag,
-    since,
+    frontier,
   )
 
-  sweeping_is_safe(stamps, log, rules, tag, since)
-  forgetting_matches_sweeping(log, rules, tag, since)
+  sweeping_is_safe(stamps, log, rules, tag, frontier)
+  forgetting_matches_sweeping(log, rules, tag, frontier)
 }
 
-proof fn forgetting_matches_sweeping(log: [Release], rules: [Rule], tag: Text, since: Stamp) {
-  claim logged(only_counted(log, rules, since), tag)
-    == still_counted(logged(log, tag), rules, tag, since)
+proof fn forgetting_matches_sweeping(log: [Release], rules: [Rule], tag: Text, frontier: Stamp) {
+  claim logged(only_counted(log, rules, frontier), tag)
+    == still_counted(logged(log, tag), rules, tag, frontier)
 
   if log.size == 0 { return }
   rest = log[..log.size - 1]
-  forgetting_matches_sweeping(rest, rules, tag, since)
-  prove only_counted(log, rules, since)[..log.size - 1] == only_counted(rest, rules, since)
+  forgetting_matches_sweeping(rest, rules, tag, frontier)
+  prove only_counted(log, rules, frontier)[..log.size - 1] == only_counted(rest, rules, frontier)
 }
 
 // After a sweep, the stamps are exactly those of the log that carries over, and both move alike.
@@ -212,21 +219,21 @@ proof fn setting_back_is_safe(
   log: [Release],
   rules: [Rule],
   tag: Text,
-  since: Stamp,
+  frontier: Stamp,
   latest: Moment,
 ) {
-  require stands_for(stamps, log, rules, tag, since)
+  require stands_for(stamps, log, rules, tag, frontier)
   claim stands_for(
-    all_capped(still_counted(stamps, rules, tag, since), latest),
-    capped_log(only_counted(log, rules, since), latest),
+    all_capped(still_counted(stamps, rules, tag, frontier), latest),
+    capped_log(only_counted(log, rules, frontier), latest),
     rules,
     tag,
-    capped(since, latest),
+    capped(frontier, latest),
   )
 
-  sweeping_is_safe(stamps, log, rules, tag, since)
-  forgetting_matches_sweeping(log, rules, tag, since)
-  capping_commutes(only_counted(log, rules, since), tag, latest)
+  sweeping_is_safe(stamps, log, rules, tag, frontier)
+  forgetting_matches_sweeping(log, rules, tag, frontier)
+  capping_commutes(only_counted(log, rules, frontier), tag, latest)
 }
 
 proof fn capping_commutes(log: [Release], tag: Text, latest: Moment) {
@@ -238,8 +245,14 @@ proof fn capping_commutes(log: [Release], tag: Text, latest: Moment) {
 }
 
 // A window holds `count` stamps exactly when it holds the one that's `count` from the end.
-proof fn one_stamp_decides(stamps: [Stamp], since: Stamp, window: Window, end: Stamp, count: Int) {
-  require is_in_order(stamps, since), count >= 1
+proof fn one_stamp_decides(
+  stamps: [Stamp],
+  frontier: Stamp,
+  window: Window,
+  end: Stamp,
+  count: Int,
+) {
+  require is_in_order(stamps, frontier), count >= 1
   claim (stamps_within(stamps, window, end) >= count)
     == (stamps.size >= count and is_within(window, stamps[stamps.size - count], end))
 

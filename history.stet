@@ -4,7 +4,7 @@ part proofs/history
 
 import ./releases {
   Release, Stamp, count_breaches, count_within, has_no_repeats, is_about, is_carried_over,
-  is_no_later, is_set_back, is_within, would_break, would_count,
+  is_no_later, is_time_corrected, is_within, would_break, would_count,
 }
 import ./rules { Breach, Rule, Window }
 
@@ -142,9 +142,9 @@ pub fn History.set_rules(edit self, take rules: List<Rule>) {
 }
 
 // Each release that's later than the true time counts as made then.
-pub fn History.set_back(edit self, true_time: Moment) {
+pub fn History.correct_time(edit self, true_time: Moment) {
   claim @rules == old @rules
-  claim is_set_back(@log, old @log, @rules, true_time)
+  claim is_time_corrected(@log, old @log, @rules, true_time)
 
   // Without this, whether a release came back into its window would depend on the last sweep.
   @sweep()
@@ -155,19 +155,19 @@ pub fn History.set_back(edit self, true_time: Moment) {
         == if _rest.has(tag) {
           stamps_of(swept, tag)
         } else {
-          all_capped(stamps_of(swept, tag), true_time)
+          corrected_stamps(stamps_of(swept, tag), true_time)
         }
     }
 
     stamps = stamps.map(stamp => Stamp { ..stamp, time: min(stamp.time, true_time) })
   }
 
-  @log = proof_only(capped_log(only_counted(@log, @rules, @frontier), true_time))
+  @log = proof_only(corrected_log(only_counted(@log, @rules, @frontier), true_time))
   @frontier.time = min(@frontier.time, true_time)
   prove every tag: Text {
     stands_for(stamps_of(@stamps, tag), @log, @rules, tag, @frontier)
   } by {
-    setting_back_is_safe(
+    correcting_time_is_safe(
       stamps_of(old @stamps, tag),
       old @log,
       @rules,

@@ -65,7 +65,7 @@ pub spec fn is_carried_over(log: [Release], before: [Release], old_rules: [Rule]
 }
 
 // When the time is corrected, each keeps its place, and its time unless that's in the future.
-pub spec fn is_set_back(
+pub spec fn is_time_corrected(
   log: [Release],
   before: [Release],
   rules: [Rule],

@@ -11,8 +11,8 @@ import ./history { History, SavedRelease }
 import ./lane { Ticket, times_passed }
 import ./mix { Balance }
 import ./releases {
-  Release, Stamp, count_breaches, count_within, is_about, is_carried_over, is_no_later, is_set_back,
-  is_within, would_break,
+  Release, Stamp, count_breaches, count_within, is_about, is_carried_over, is_no_later,
+  is_time_corrected, is_within, would_break,
 }
 import ./rules
 
@@ -129,7 +129,7 @@ pub fn Queue.set_policy(edit self, take policy: Policy) {
 // later then counts as made at the true time. Otherwise nothing changes.
 pub fn Queue.correct_time(edit self, true_time: Moment) {
   claim if (old @history).log.last() is some(last) and last.stamp.time > true_time {
-    is_set_back(@history.log, (old @history).log, @policy.rules, true_time)
+    is_time_corrected(@history.log, (old @history).log, @policy.rules, true_time)
       and @outset.position == @history.log.size
   } else {
     identical(self, old self)
@@ -143,7 +143,7 @@ pub fn Queue.correct_time(edit self, true_time: Moment) {
   claim every release in @history.log { release.stamp.time <= true_time }
 
   if @history.frontier.time <= true_time { return }
-  @history.set_back(true_time)
+  @history.correct_time(true_time)
   @outset = proof_only(Outset { ..@outset, position: @history.log.size })
 }
 

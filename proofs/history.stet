@@ -47,16 +47,16 @@ spec fn only_counted(log: [Release], rules: [Rule], frontier: Stamp) -> [Release
   })
 }
 
-spec fn capped(stamp: Stamp, latest: Moment) -> Stamp {
-  Stamp { ..stamp, time: min(stamp.time, latest) }
+spec fn corrected_stamp(stamp: Stamp, true_time: Moment) -> Stamp {
+  Stamp { ..stamp, time: min(stamp.time, true_time) }
 }
 
-spec fn all_capped(stamps: [Stamp], latest: Moment) -> [Stamp] {
-  stamps.map(stamp => capped(stamp, latest))
+spec fn corrected_stamps(stamps: [Stamp], true_time: Moment) -> [Stamp] {
+  stamps.map(stamp => corrected_stamp(stamp, true_time))
 }
 
-spec fn capped_log(log: [Release], latest: Moment) -> [Release] {
-  log.map(past => Release { ..past, stamp: capped(past.stamp, latest) })
+spec fn corrected_log(log: [Release], true_time: Moment) -> [Release] {
+  log.map(past => Release { ..past, stamp: corrected_stamp(past.stamp, true_time) })
 }
 
 // The log, and then spacers at this time until it has this size.
@@ -214,34 +214,34 @@ proof fn forgetting_matches_sweeping(log: [Release], rules: [Rule], tag: Text, f
 }
 
 // After a sweep, the stamps are exactly those of the log that carries over, and both move alike.
-proof fn setting_back_is_safe(
+proof fn correcting_time_is_safe(
   stamps: [Stamp],
   log: [Release],
   rules: [Rule],
   tag: Text,
   frontier: Stamp,
-  latest: Moment,
+  true_time: Moment,
 ) {
   require stands_for(stamps, log, rules, tag, frontier)
   claim stands_for(
-    all_capped(still_counted(stamps, rules, tag, frontier), latest),
-    capped_log(only_counted(log, rules, frontier), latest),
+    corrected_stamps(still_counted(stamps, rules, tag, frontier), true_time),
+    corrected_log(only_counted(log, rules, frontier), true_time),
     rules,
     tag,
-    capped(frontier, latest),
+    corrected_stamp(frontier, true_time),
   )
 
   sweeping_is_safe(stamps, log, rules, tag, frontier)
   forgetting_matches_sweeping(log, rules, tag, frontier)
-  capping_commutes(only_counted(log, rules, frontier), tag, latest)
+  correcting_time_commutes(only_counted(log, rules, frontier), tag, true_time)
 }
 
-proof fn capping_commutes(log: [Release], tag: Text, latest: Moment) {
-  claim logged(capped_log(log, latest), tag) == all_capped(logged(log, tag), latest)
+proof fn correcting_time_commutes(log: [Release], tag: Text, true_time: Moment) {
+  claim logged(corrected_log(log, true_time), tag) == corrected_stamps(logged(log, tag), true_time)
 
   if log.size == 0 { return }
   rest = log[..log.size - 1]
-  capping_commutes(rest, tag, latest)
+  correcting_time_commutes(rest, tag, true_time)
 }
 
 // A window holds `count` stamps exactly when it holds the one that's `count` from the end.

@@ -83,9 +83,8 @@ spec fn Policy.is_below_slip_limit(self, passes: Int) -> Bool {
   if @max_slip is some(most) { passes < most } else { true }
 }
 
-// An item is still within its limit if it's below each maximum that applies to it, and `max_slip`
-// applies to them all.
-spec fn Policy.has_reached_maximum(self, tags: [Text], passes: Int) -> Bool {
+// An item is due once it has reached `max_slip`, or any maximum that applies to it.
+spec fn Policy.makes_due(self, tags: [Text], passes: Int) -> Bool {
   if not @is_below_slip_limit(passes) { return true }
 
   own = @max_passes_by_tag.filter(entry => tags.has(entry.0))
@@ -96,8 +95,8 @@ spec fn Policy.has_reached_maximum(self, tags: [Text], passes: Int) -> Bool {
   @max_passes is some(most) and not passes < most
 }
 
-spec fn Queue.is_overdue(self, tags: [Text], turn: Int) -> Bool {
-  @policy.has_reached_maximum(tags, times_passed(turn, @backlog.released))
+spec fn Queue.is_due(self, tags: [Text], turn: Int) -> Bool {
+  @policy.makes_due(tags, times_passed(turn, @backlog.released))
 }
 
 spec fn Queue.may_slip(self, turn: Int) -> Bool {
@@ -138,7 +137,7 @@ spec fn Policy.is_unrestricted(self, tags: [Text]) -> Bool {
   }
 }
 
-// An item that no hard rule is about is never passed over once it has reached its maximum.
+// An item that no hard rule is about is never passed over once it's due.
 spec fn keeps_maximums<Item: Owned>(
   backlog: Backlog<Item>,
   policy: Policy,
@@ -154,7 +153,7 @@ spec fn keeps_maximums<Item: Owned>(
   }
 }
 
-// If the item has been passed over since the outset, it was below its maximum the last time.
+// If the item has been passed over since the outset, it wasn't yet due the last time.
 spec fn Policy.allowed_last_pass(
   self,
   tags: [Text],
@@ -163,7 +162,7 @@ spec fn Policy.allowed_last_pass(
   outset: Outset,
 ) -> Bool {
   passes = times_passed(turn, released)
-  passes == times_passed(turn, outset.released) or not @has_reached_maximum(tags, passes - 1)
+  passes == times_passed(turn, outset.released) or not @makes_due(tags, passes - 1)
 }
 
 // The tags of the last release, and the turn of the last item that was released.
@@ -202,27 +201,27 @@ spec fn Queue.reports_breaches(self, tags: [Text], now: Moment, step: Step<Item>
   }
 }
 
-// If the hard rules allow an overdue item, wherever it is in its lane, then that item goes, or an
-// older one that's overdue too. Here and below, the slip limit counts as a hard rule.
-spec fn Queue.serves_overdue(self, before: Queue<Item>, now: Moment, step: Step<Item>) -> Bool {
+// If the hard rules allow a due item, wherever it is in its lane, then that item goes, or an
+// older one that's due too. Here and below, the slip limit counts as a hard rule.
+spec fn Queue.serves_due_items(self, before: Queue<Item>, now: Moment, step: Step<Item>) -> Bool {
   every tags, lane in before.backlog.lanes {
     every ticket in lane.tickets() {
-      if before.is_overdue(tags, ticket.turn)
+      if before.is_due(tags, ticket.turn)
           and before.hard_rules_allow(tags, now)
           and not before.is_held_back(ticket.turn) {
         step.has_item()
           and @last_turn() <= ticket.turn
-          and before.is_overdue(@last_tags(), @last_turn())
+          and before.is_due(@last_tags(), @last_turn())
       }
     }
   }
 }
 
-// While some item is permitted, the queue releases one, and relaxes a rule only for an overdue one.
+// While some item is permitted, the queue releases one, and relaxes a rule only for a due one.
 spec fn Queue.avoids_fallback(self, before: Queue<Item>, now: Moment, step: Step<Item>) -> Bool {
   every tags, lane in before.backlog.lanes {
     if before.all_rules_allow(tags, now) and not before.is_held_back(lane.turn()) {
-      step is :item(_) or (step is :relaxed(_, _) and before.is_overdue(@last_tags(), @last_turn()))
+      step is :item(_) or (step is :relaxed(_, _) and before.is_due(@last_tags(), @last_turn()))
     }
   }
 }
@@ -257,14 +256,14 @@ spec fn Queue.ranks_as_well(
 }
 
 // The harm to a request is that it's left waiting when it could go. That only happens for the sake
-// of an item that's overdue, or an older one that's requested too.
+// of an item that's due, or an older one that's requested too.
 spec fn Queue.serves_requests(self, before: Queue<Item>, now: Moment, step: Step<Item>) -> Bool {
   every tags, lane in before.backlog.lanes {
     if before.is_next_requested(tags)
         and before.all_rules_allow(tags, now)
         and not before.is_held_back(lane.turn()) {
       step.has_item()
-        and (before.is_overdue(@last_tags(), @last_turn())
+        and (before.is_due(@last_tags(), @last_turn())
           or (before.is_next_requested(@last_tags()) and @last_turn() <= lane.turn()))
     }
   }
@@ -275,13 +274,13 @@ spec fn Queue.is_next_requested(self, tags: [Text]) -> Bool {
   @backlog.tickets(tags).first() is some(front) and front.is_requested
 }
 
-// Unless it's overdue, the item that goes ranks as well as any that's permitted.
+// Unless it's due, the item that goes ranks as well as any that's permitted.
 spec fn Queue.levels_mix(self, before: Queue<Item>, now: Moment, step: Step<Item>) -> Bool {
   every tags, lane in before.backlog.lanes {
     every ticket in lane.tickets() {
       if before.all_rules_allow(tags, now) and not before.is_held_back(ticket.turn) {
         step.has_item()
-          and (before.is_overdue(@last_tags(), @last_turn())
+          and (before.is_due(@last_tags(), @last_turn())
             or before.ranks_as_well(@last_tags(), @last_turn(), tags, ticket.turn))
       }
     }
@@ -293,11 +292,11 @@ spec fn Fallback.relaxes(self) -> Bool { self is :relax | :relax_or_spacer }
 spec fn Fallback.has_spacers(self) -> Bool { self is :spacer | :relax_or_spacer }
 
 // Whether the item at the front of some lane may go now. It may only break a soft rule if it's
-// overdue or the fallback relaxes.
+// due or the fallback relaxes.
 spec fn Queue.can_release(self, now: Moment, fallback: Fallback) -> Bool {
   any tags, lane in @backlog.lanes {
     not @is_held_back(lane.turn())
-      and if fallback.relaxes() or @is_overdue(tags, lane.turn()) {
+      and if fallback.relaxes() or @is_due(tags, lane.turn()) {
         @hard_rules_allow(tags, now)
       } else {
         @all_rules_allow(tags, now)
@@ -320,7 +319,7 @@ spec fn Queue.relaxes_as_little(
     or (count == other_count and @ranks_as_well(tags, turn, other_tags, other_turn))
 }
 
-// Unless an item is overdue, it only breaks a soft rule if the fallback relaxes, and no item that
+// Unless an item is due, it only breaks a soft rule if the fallback relaxes, and no item that
 // the hard rules allow would do better.
 spec fn Queue.relaxes_least(
   self,
@@ -329,7 +328,7 @@ spec fn Queue.relaxes_least(
   fallback: Fallback,
   step: Step<Item>,
 ) -> Bool {
-  if step is not :relaxed(_, _) or before.is_overdue(@last_tags(), @last_turn()) { return true }
+  if step is not :relaxed(_, _) or before.is_due(@last_tags(), @last_turn()) { return true }
 
   fallback.relaxes() and every tags, lane in before.backlog.lanes {
     every ticket in lane.tickets() {
@@ -352,7 +351,7 @@ spec fn Queue.is_within_reach(
   every rule in @policy.rules {
     every tag in tags {
       if would_break(@history.log, rule, tag, @history.stamp(time)) {
-        (rule.is_soft and (fallback.relaxes() or @policy.has_reached_maximum(tags, passes)))
+        (rule.is_soft and (fallback.relaxes() or @policy.makes_due(tags, passes)))
           or (rule.window is :releases(_) and fallback.has_spacers())
       }
     }

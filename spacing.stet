@@ -47,7 +47,7 @@ fn Policy.is_at_slip_limit(self, passes: Size) -> Bool {
 }
 
 fn Policy.is_due(self, tags: [Text], passes: Size) -> Bool {
-  claim result == @has_reached_maximum(tags, passes)
+  claim result == @makes_due(tags, passes)
 
   if @is_at_slip_limit(passes) { return true }
   if @max_passes_by_tag.any(((tag, _)) => tags.has(tag)) {
@@ -229,7 +229,7 @@ pub fn Queue.next(edit self, now: Moment, fallback: Fallback = :relax) -> Step<I
   claim (result is :empty) == (old @backlog).lanes.is_empty()
   claim @accounts_for(old self, now, result)
   claim (old self).reports_breaches(@last_tags(), now, result)
-  claim @serves_overdue(old self, now, result)
+  claim @serves_due_items(old self, now, result)
   claim @avoids_fallback(old self, now, result)
   claim @serves_requests(old self, now, result)
   claim @levels_mix(old self, now, result)
@@ -240,11 +240,10 @@ pub fn Queue.next(edit self, now: Moment, fallback: Fallback = :relax) -> Step<I
 
   if @backlog.lanes.is_empty() { return :empty }
 
-  // If any item in a lane is overdue, so is the one at its front.
+  // If any item in a lane is due, so is the one at its front.
   prove every tags, lane in @backlog.lanes {
     every ticket in lane.tickets() {
-      lane.turn() <= ticket.turn
-        and if @is_overdue(tags, ticket.turn) { @is_overdue(tags, lane.turn()) }
+      lane.turn() <= ticket.turn and if @is_due(tags, ticket.turn) { @is_due(tags, lane.turn()) }
     }
   }
 
@@ -303,12 +302,12 @@ fn Queue.oldest_at_slip_limit(self) -> List<Text>? {
 fn Queue.oldest_due(self, now: Moment) -> List<Text>? {
   claim if result is some(tags) {
     @backlog.lanes.get(tags) is some(lane)
-      and @is_overdue(tags, lane.turn())
+      and @is_due(tags, lane.turn())
       and @hard_rules_allow(tags, now)
   }
 
   claim every tags, lane in @backlog.lanes {
-    if @is_overdue(tags, lane.turn()) and @hard_rules_allow(tags, now) {
+    if @is_due(tags, lane.turn()) and @hard_rules_allow(tags, now) {
       result is some(chosen) and @backlog.lanes[chosen].turn() <= lane.turn()
     }
   }

@@ -99,12 +99,12 @@ proof fn breach_needs_recent_release<Item: Owned>(queue: Queue<Item>, time: Mome
   }
 }
 
-// No item that's older than this turn, and that no hard rule is about, has used up its passes.
+// No item that's older than this turn, and that no hard rule is about, is due.
 spec fn may_pass_others<Item: Owned>(backlog: Backlog<Item>, policy: Policy, turn: Int) -> Bool {
   every tags, lane in backlog.lanes {
     every ticket in lane.tickets() {
       if policy.is_unrestricted(tags) and ticket.turn < turn {
-        not policy.has_reached_maximum(tags, times_passed(ticket.turn, backlog.released))
+        not policy.makes_due(tags, times_passed(ticket.turn, backlog.released))
       }
     }
   }

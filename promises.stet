@@ -255,9 +255,33 @@ spec fn Queue.ranks_as_well(
     and (lane.has_request() or @suits_mix_as_well(tags, turn, other_tags, other_turn))
 }
 
+// Unless it's due, the item that goes ranks as well as any that's permitted. That's the whole order
+// among those: a request that can go at once, then making way for one, then the mix, then arrival.
+spec fn Queue.serves_requests_then_mix(
+  self,
+  before: Queue<Item>,
+  now: Moment,
+  step: Step<Item>,
+) -> Bool {
+  every tags, lane in before.backlog.lanes {
+    every ticket in lane.tickets() {
+      if before.all_rules_allow(tags, now) and not before.is_held_back(ticket.turn) {
+        step.has_item()
+          and (before.is_due(@last_tags(), @last_turn())
+            or before.ranks_as_well(@last_tags(), @last_turn(), tags, ticket.turn))
+      }
+    }
+  }
+}
+
 // The harm to a request is that it's left waiting when it could go. That only happens for the sake
 // of an item that's due, or an older one that's requested too.
-spec fn Queue.serves_requests(self, before: Queue<Item>, now: Moment, step: Step<Item>) -> Bool {
+spec fn Queue.skips_no_ready_request(
+  self,
+  before: Queue<Item>,
+  now: Moment,
+  step: Step<Item>,
+) -> Bool {
   every tags, lane in before.backlog.lanes {
     if before.is_next_requested(tags)
         and before.all_rules_allow(tags, now)
@@ -272,19 +296,6 @@ spec fn Queue.serves_requests(self, before: Queue<Item>, now: Moment, step: Step
 // Whether the oldest item with exactly these tags is requested.
 spec fn Queue.is_next_requested(self, tags: [Text]) -> Bool {
   @backlog.tickets(tags).first() is some(front) and front.is_requested
-}
-
-// Unless it's due, the item that goes ranks as well as any that's permitted.
-spec fn Queue.levels_mix(self, before: Queue<Item>, now: Moment, step: Step<Item>) -> Bool {
-  every tags, lane in before.backlog.lanes {
-    every ticket in lane.tickets() {
-      if before.all_rules_allow(tags, now) and not before.is_held_back(ticket.turn) {
-        step.has_item()
-          and (before.is_due(@last_tags(), @last_turn())
-            or before.ranks_as_well(@last_tags(), @last_turn(), tags, ticket.turn))
-      }
-    }
-  }
 }
 
 // These go by a fallback's name, so that they check the columns of its table.

@@ -231,8 +231,8 @@ pub fn Queue.next(edit self, now: Moment, fallback: Fallback = :relax) -> Step<I
   claim (old self).reports_breaches(@last_tags(), now, result)
   claim @serves_due_items(old self, now, result)
   claim @avoids_fallback(old self, now, result)
-  claim @serves_requests(old self, now, result)
-  claim @levels_mix(old self, now, result)
+  claim @skips_no_ready_request(old self, now, result)
+  claim @serves_requests_then_mix(old self, now, result)
   claim result.has_item() == (old self).can_release(now, fallback)
   claim @relaxes_least(old self, now, fallback, result)
   claim (old self).falls_back_exactly(now, fallback, result)

@@ -70,7 +70,7 @@ pub type Balance {
       not @mix.shares.has(tag)
     }
   }
-  claim every _, tally in @tallies { is_in_steps(tally.surplus, tally.share, @out_of) }
+  claim every _, tally in @tallies { is_in_units(tally.surplus, tally.share, @out_of) }
   claim every _, tally in @tallies {
     if @max_catch_up is some(most) { tally.surplus <= most * @out_of }
   }
@@ -87,7 +87,7 @@ pub fn Balance.new(mix: Mix, max_catch_up: Count?) -> Balance {
 fn Balance.starting_from(mix: Mix, max_catch_up: Count?, surpluses: Map<Text, i128>) -> Balance {
   proved require every tag, share in mix.shares {
     if surpluses.get(tag) is some(opening) {
-      is_in_steps(opening, share, mix.out_of)
+      is_in_units(opening, share, mix.out_of)
         and if max_catch_up is some(most) { opening <= most * mix.out_of }
     }
   }
@@ -130,21 +130,21 @@ fn Balance.carried_surplus(
 ) -> i128 {
   require 0 <= share <= out_of
   claim @carries_as(tag, result, share, out_of, max_catch_up)
-  claim is_in_steps(result, share, out_of)
+  claim is_in_units(result, share, out_of)
   claim if max_catch_up is some(most) { result <= most * out_of }
 
   tally = @tallies.get(tag) else return 0
   if i128(tally.share) * out_of != i128(share) * @out_of { return 0 }
 
   // Multiplying by the new whole before dividing by the old one could overflow.
-  kept = tally.surplus / step(tally.share, @out_of) * step(share, out_of)
+  kept = tally.surplus / surplus_unit(tally.share, @out_of) * surplus_unit(share, out_of)
   proof rescaling_is_exact(tally.surplus, tally.share, @out_of, share, out_of)
   most = max_catch_up else return kept
   min(kept, i128(most) * out_of)
 }
 
-// A surplus is made of shares and wholes, so it's always a multiple of this.
-fn step(share: Int, out_of: Count) -> Int {
+// A surplus is made of shares and wholes, so it's a multiple of their greatest common divisor.
+fn surplus_unit(share: Int, out_of: Count) -> Int {
   require share >= 0
   claim result == common_divisor(share, out_of)
 
@@ -173,11 +173,11 @@ pub fn Balance.restore(mix: Mix, max_catch_up: Count?, surpluses: Map<Text, i128
 
 // Whether releases could have led to this surplus. Each moves it by at most a whole.
 fn is_possible(saved: i128, share: Int, out_of: Count, max_catch_up: Count?) -> Bool {
-  claim if result { is_in_steps(saved, share, out_of) }
+  claim if result { is_in_units(saved, share, out_of) }
 
   furthest = i128(Size.largest()) * out_of
   if max_catch_up is some(most) and saved > i128(most) * out_of { return false }
-  -furthest <= saved <= furthest and saved % step(share, out_of) == 0
+  -furthest <= saved <= furthest and saved % surplus_unit(share, out_of) == 0
 }
 
 // Ranks a release by how far it would leave the mix from its target, which is the sum of the
@@ -220,7 +220,7 @@ pub fn Balance.record(edit self, tags: [Text]) {
   @items = proof_only(@items + [tags])
   bound = @max_catch_up.map(items => i128(items) * @out_of)
   for tag, edit tally in @tallies {
-    proof a_release_keeps_steps(tally.surplus, tally.share, @out_of, @max_catch_up else 0)
+    proof a_release_keeps_units(tally.surplus, tally.share, @out_of, @max_catch_up else 0)
     if tags.has(tag) {
       // Cutting other tags' shortfalls too would make all that are far behind look alike, and the
       // one with the largest share would take every place.

@@ -1,9 +1,9 @@
-// Plans a radio show from a pile of requests, which arrived with similar songs bunched together.
+// Plans a radio show from a pile of songs, which arrived with similar ones bunched together.
 import spacing { Mix, Policy, Queue, Rule }
 
 data Song { title: Text, artist: Text, genre: Text, is_slow: Bool = false }
 
-const requests: List<Song> = [
+const arrivals: List<Song> = [
   Song { title: "Neon", artist: "Ada", genre: "pop" },
   Song { title: "Glass", artist: "Ada", genre: "pop", is_slow: true },
   Song { title: "Encore", artist: "Ada", genre: "pop" },
@@ -36,7 +36,7 @@ fn describe(song: Song) -> Text { "{song.title} by {song.artist} ({song.genre})"
 
 fn main() {
   var queue = Queue<Song>.new(station_policy())
-  for song in requests { queue.push(song, tags_of(song)) }
+  for song in arrivals { queue.push(song, tags_of(song)) }
 
   // This only plans the show, so it moves its own clock. A live one would pass Clock.now().
   start = Moment.epoch()

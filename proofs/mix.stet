@@ -36,7 +36,7 @@ spec fn common_divisor(a: Int, b: Int) -> Int {
   if b <= 0 or a < 0 { a } else { common_divisor(b, a % b) }
 }
 
-spec fn is_in_steps(amount: Int, share: Int, out_of: Int) -> Bool {
+spec fn is_in_units(amount: Int, share: Int, out_of: Int) -> Bool {
   opaque
   share >= 0 and out_of > 0 and amount % common_divisor(share, out_of) == 0
 }
@@ -81,25 +81,25 @@ proof fn divisor_scales(a: Int, b: Int, factor: Int) {
 }
 
 // These are all the values that a release can leave.
-proof fn a_release_keeps_steps(amount: Int, share: Int, out_of: Int, most: Int) {
-  require is_in_steps(amount, share, out_of)
-  claim is_in_steps(amount - share, share, out_of)
-  claim is_in_steps(amount + out_of - share, share, out_of)
-  claim is_in_steps(-(most * out_of) + out_of - share, share, out_of)
-  claim is_in_steps(most * out_of, share, out_of)
+proof fn a_release_keeps_units(amount: Int, share: Int, out_of: Int, most: Int) {
+  require is_in_units(amount, share, out_of)
+  claim is_in_units(amount - share, share, out_of)
+  claim is_in_units(amount + out_of - share, share, out_of)
+  claim is_in_units(-(most * out_of) + out_of - share, share, out_of)
+  claim is_in_units(most * out_of, share, out_of)
 
   divides_both(share, out_of)
 }
 
-// Equal fractions have as many steps to the whole.
+// Equal fractions have as many units to the whole.
 proof fn rescaling_is_exact(amount: Int, share: Int, out_of: Int, new_share: Int, new_out_of: Int) {
-  require share >= 0, out_of > 0, is_in_steps(amount, share, out_of)
+  require share >= 0, out_of > 0, is_in_units(amount, share, out_of)
   require new_share >= 0, new_out_of > 0, share * new_out_of == new_share * out_of
 
-  spec steps = amount / common_divisor(share, out_of)
-  spec rescaled = steps * common_divisor(new_share, new_out_of)
+  spec units = amount / common_divisor(share, out_of)
+  spec rescaled = units * common_divisor(new_share, new_out_of)
   claim rescaled * out_of == amount * new_out_of
-  claim is_in_steps(rescaled, new_share, new_out_of)
+  claim is_in_units(rescaled, new_share, new_out_of)
 
   divisor_scales(share, out_of, new_out_of)
   divisor_scales(new_share, new_out_of, out_of)

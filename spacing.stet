@@ -379,8 +379,7 @@ fn Queue.release(edit self, tags: [Text], now: Moment) -> Step<Item> {
   @history.record(tags, now)
   @balance.record(tags)
   item = @backlog.pop(tags)
-  proof pop_keeps_maximums(old @backlog, @backlog, @policy, @outset, tags, item)
-  proof pop_keeps_slip_limit(old self, @backlog, tags, item)
+  proof pop_keeps_limits(old self, @backlog, tags, item)
   if breaches.is_empty() { :item(item) } else { :relaxed(item, breaches) }
 }
 

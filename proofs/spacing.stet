@@ -110,36 +110,15 @@ spec fn may_pass_others<Item: Owned>(backlog: Backlog<Item>, policy: Policy, tur
   }
 }
 
-proof fn pop_keeps_maximums<Item: Owned>(
-  before: Backlog<Item>,
-  after: Backlog<Item>,
-  policy: Policy,
-  outset: Outset,
-  key: [Text],
-  item: Item,
-) {
-  require before.lanes.has(key), after.has_popped(before, key, item)
-  require keeps_maximums(before, policy, outset),
-    may_pass_others(before, policy, before.lanes[key].turn())
-  claim keeps_maximums(after, policy, outset)
-
-  turn = before.lanes[key].turn()
-  prove every tags, lane in after.lanes {
-    every at, ticket in lane.tickets() {
-      if policy.is_unrestricted(tags) {
-        policy.allowed_last_pass(tags, ticket.turn, after.released, outset)
-      }
+// What `keeps_maximums` and `keeps_slip_limit` ask of one waiting item, after these releases.
+spec fn Queue.is_within_limits(self, tags: [Text], turn: Int, released: [Size]) -> Bool {
+  (if @policy.is_unrestricted(tags) { @policy.allowed_last_pass(tags, turn, released, @outset) })
+    and if @policy.max_slip is some(most) {
+      times_passed(turn, released) <= @outset.slip_limit(turn, most)
     }
-  } by {
-    prove identical(lane.tickets(), after.tickets(tags))
-    prove before.lanes.has(tags)
-    prove before.lanes[tags].tickets()[if tags == key { at + 1 } else { at }].turn == ticket.turn
-    prove times_passed(ticket.turn, after.released)
-      == times_passed(ticket.turn, before.released) + Int(ticket.turn < turn)
-  }
 }
 
-proof fn pop_keeps_slip_limit<Item: Owned>(
+proof fn pop_keeps_limits<Item: Owned>(
   queue: Queue<Item>,
   after: Backlog<Item>,
   key: [Text],
@@ -148,17 +127,17 @@ proof fn pop_keeps_slip_limit<Item: Owned>(
   spec before = queue.backlog
 
   require before.lanes.has(key), after.has_popped(before, key, item)
+  require may_pass_others(before, queue.policy, before.lanes[key].turn())
   require not queue.is_held_back(before.lanes[key].turn())
 
+  claim keeps_maximums(after, queue.policy, queue.outset)
   claim if queue.policy.max_slip is some(most) { keeps_slip_limit(after, most, queue.outset) }
 
-  most = queue.policy.max_slip else return
   turn = before.lanes[key].turn()
   prove every tags, lane in after.lanes {
-    every at, ticket in lane.tickets() {
-      times_passed(ticket.turn, after.released) <= queue.outset.slip_limit(ticket.turn, most)
-    }
+    every at, ticket in lane.tickets() { queue.is_within_limits(tags, ticket.turn, after.released) }
   } by {
+    // The item was already waiting, and has one more pass if it's older than the one that went.
     prove identical(lane.tickets(), after.tickets(tags))
     prove before.lanes.has(tags)
     prove before.lanes[tags].tickets()[if tags == key { at + 1 } else { at }].turn == ticket.turn
@@ -182,14 +161,7 @@ proof fn push_keeps_limits<Item: Owned>(
   claim if queue.policy.max_slip is some(most) { keeps_slip_limit(after, most, queue.outset) }
 
   prove every key, lane in after.lanes {
-    every at, ticket in lane.tickets() {
-      (if queue.policy.is_unrestricted(key) {
-        queue.policy.allowed_last_pass(key, ticket.turn, after.released, queue.outset)
-      })
-        and if queue.policy.max_slip is some(most) {
-          times_passed(ticket.turn, after.released) <= queue.outset.slip_limit(ticket.turn, most)
-        }
-    }
+    every at, ticket in lane.tickets() { queue.is_within_limits(key, ticket.turn, after.released) }
   } by {
     if at < before.tickets(key).size {
       // This item was already waiting.

@@ -464,7 +464,7 @@ with the saved queue's policy, items, passes, requests, earlier releases and mix
 - The defaults of a policy and of the fallback, the order of the breaches in a report, which reason
   `Mix.new` gives for a refusal, and the wording of both.
 
-tests/model.tests also compares every answer with a slow model, on random policies of three sizes:
+test/model.tests also compares every answer with a slow model, on random policies of three sizes:
 small ones with many ties; large ones with 15 tags, limits up to 40, windows up to 300 releases and
 times to the microsecond; and ones at the ends of each range. Some runs are interrupted by
 requests, withdrawals, new policies, corrected times and restores, and the model isn't told of the

@@ -4,7 +4,7 @@
 # proof that only just passes here can fail there. If one does, give it a step or a lemma.
 #
 # Run this from the package's folder, after any change to its code or its proofs.
-. test/shared/callers.sh
+. test/shared/projects.sh
 
 new_caller 'the first example' "$(readme_block '# spacing' stet)"
 prove_and_release

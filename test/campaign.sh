@@ -1,6 +1,6 @@
 #!/bin/sh
 # README.md's campaign sends a million mails in seconds, though recipients repeat.
-. test/shared/callers.sh
+. test/shared/projects.sh
 
 new_caller campaign "$(readme_block '## A large campaign' stet)"
 stet build

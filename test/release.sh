@@ -1,6 +1,6 @@
 #!/bin/sh
 # A new project that only pushes an Int is proved and released. slow/callers.sh tries larger ones.
-. test/shared/callers.sh
+. test/shared/projects.sh
 
 new_caller 'one Int' 'import local/spacing { Policy, Queue }
 

@@ -1,6 +1,6 @@
 #!/bin/sh
 # Runs of README.md's example of saving take turns.
-. test/shared/callers.sh
+. test/shared/projects.sh
 
 new_caller saving "$(readme_block '## Save and restore' stet)"
 allow "$(readme_block '## Save and restore' text)"

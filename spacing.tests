@@ -1,40 +1,7 @@
 import random
-
-const start = Moment.epoch()
-
-// An item's tags are the letters in its name, so "ab1" has the tags "a" and "b".
-fn push_all(edit queue: Queue<Text>, names: Str) {
-  for name in names.words() {
-    queue.push(name, name.char_list().filter(c => not c.is_digit()).map(c => "{c}"))
-  }
-}
-
-fn queue_of(take policy: Policy, names: Str) -> Queue<Text> {
-  var queue = Queue<Text>.new(policy)
-  push_all(edit queue, names)
-  queue
-}
-
-// Takes steps until the queue can't go on, and describes each one in a word. "a1!a" broke a soft
-// rule for the tag "a", and "_" is a spacer.
-fn drain(edit queue: Queue<Text>, now: Moment = start, fallback: Fallback = :relax) -> Text {
-  var words = List<Text>()
-  loop {
-    match queue.next(now, fallback) {
-      :item(name) => words.push(name)
-      :relaxed(name, breaches) =>
-        words.push("{name}!{breaches.map(breach => breach.tag).join("!")}")
-      :spacer => words.push("_")
-      :wait(until) => return (words + ["until:{(until - start) / 1m}m"]).join(" ")
-      :blocked => return (words + ["blocked"]).join(" ")
-      :empty => return words.join(" ")
-    }
-  }
-}
-
-fn order(take policy: Policy, names: Str, fallback: Fallback = :relax) -> Text {
-  var queue = queue_of(policy, names)
-  drain(edit queue, start, fallback)
+import ./test/helpers {
+  a_and_b, apart, drain, gaps, listed, numbered, only, order, push_all, queue_of, request_all,
+  requested, restored, start, withdraw_all,
 }
 
 test "with no rules, items leave in the order that they arrived" {
@@ -174,8 +141,6 @@ test "a rule outweighs the mix" {
   expect order(policy, "b1 b2 a3 a4") == "a3 b1 a4 b2"
 }
 
-fn apart(tag: Str) -> Rule { Rule.at_most(1, :tag(tag), in_any: 2) }
-
 test "a soft rule is relaxed only when no item is permitted, and only if the fallback says so" {
   policy = Policy { rules: [apart("a").soft()] }
   expect order(policy, "a1 a2 a3 b4", :relax) == "a1 b4 a2 a3!a"
@@ -214,8 +179,6 @@ test "a rule that's listed twice is reported twice" {
   expect order(Policy { rules: [apart("a").soft(), apart("a").soft()] }, "a1 a2") == "a1 a2!a!a"
 }
 
-fn only(tag: Str) -> Mix { Mix.new(1, [(tag, 1)]) }
-
 test "an item goes next once it has been passed over its maximum number of times" {
   expect order(Policy { mix: only("a") }, "b1 a2 a3 a4") == "a2 a3 a4 b1"
   expect order(Policy { mix: only("a"), max_passes: 2 }, "b1 a2 a3 a4") == "a2 a3 b1 a4"
@@ -250,11 +213,6 @@ test "the oldest due item goes first" {
 test "a tag can raise or lower an item's maximum, and the lowest of its tags counts" {
   policy = Policy { mix: only("a"), max_passes: 2, max_passes_by_tag: [("s", 3), ("f", 1)] }
   expect order(policy, "s1 b2 fs3 a4 a5 a6") == "a4 fs3 b2 s1 a5 a6"
-}
-
-// The names of a run of items with one tag, as in "a3 a4 a5".
-fn numbered(tag: Str, first: Int, last: Int) -> Text {
-  List.filled_by(last - first + 1, at => "{tag}{first + at}").join(" ")
 }
 
 // README.md warns of this.
@@ -471,11 +429,6 @@ test "on a busy line, cars reach the slip limit and go no further" {
   expect run_line(20, each(1..=5)).0 == 20
 }
 
-// Each waiting item with its passes, as in "a2:3 a4:2".
-fn listed(queue: Queue<Text>) -> Text {
-  queue.waiting().map(waiting => "{waiting.item}:{waiting.passes}").join(" ")
-}
-
 test "the waiting items are listed in arrival order, with their tags and passes" {
   var queue = queue_of(Policy { rules: [Rule.gap(1h, :tag("a"))] }, "")
   expect queue.waiting().is_empty()
@@ -484,10 +437,6 @@ test "the waiting items are listed in arrival order, with their tags and passes"
   push_all(edit queue, "8")
   expect listed(queue) == "a2:3 bab4:2 a6:1 8:0"
   expect queue.waiting().map(waiting => waiting.tags.join(",")) == ["a", "a,b", "a", ""]
-}
-
-fn withdraw_all(edit queue: Queue<Text>, names: Str) -> Text {
-  queue.withdraw((name, _) => names.words().has(name)).join(" ")
 }
 
 test "withdrawing an item at its slip limit frees what it held back" {
@@ -543,10 +492,6 @@ test "a withdrawal's test is given each item and its tags once, in arrival order
   expect queue.withdraw((_, _) => true) == ["3"] and queue.next(start) == :empty
 }
 
-fn gaps(period: Period, tags: Str) -> Policy {
-  Policy { rules: tags.words().map(tag => Rule.gap(period, :tag(tag))) }
-}
-
 test "a release carries over only for the tags that an old rule still counts" {
   var queue = queue_of(gaps(1h, "a b"), "a1 bc2")
   expect queue.next(start) == :item("a1") and queue.next(start + 1h) == :item("bc2")
@@ -599,8 +544,6 @@ test "an item that's beyond a new slip limit isn't passed again" {
   expect drain(edit queue, start + 1h) == "a2 6"
 }
 
-fn a_and_b(out_of: Count, a: Int, b: Int) -> Mix { Mix.new(out_of, [("a", a), ("b", b)]) }
-
 test "a tag keeps its shortfall or excess only if its share is the same fraction" {
   (policy, expected) = each(
     (Policy { mix: a_and_b(4, 2, 2) }, "b b b b a b "),
@@ -613,107 +556,6 @@ test "a tag keeps its shortfall or excess only if its share is the same fraction
   queue.set_policy(policy)
   push_all(edit queue, "a a a a a a b b b b b b")
   expect drain(edit queue).starts_with(expected)
-}
-
-fn restored(queue: Queue<Text>) -> Queue<Text> { Queue<Text>.restore(queue.save()) }
-
-test "a gap outlasts a restart, though nothing was waiting" {
-  var queue = queue_of(gaps(1h, "a"), "a1")
-  expect drain(edit queue) == "a1"
-  queue = restored(queue)
-  push_all(edit queue, "a2 3")
-  expect drain(edit queue, start + 10m) == "3 until:60m"
-  expect drain(edit queue, start + 1h) == "a2"
-}
-
-test "the time of the last release outlasts a restart and a new policy, though no rule counts it" {
-  var queue = queue_of(Policy {}, "1")
-  expect drain(edit queue, start + 5h) == "1"
-  queue = restored(queue)
-  queue.set_policy(gaps(1h, "a"))
-  push_all(edit queue, "a2 a3")
-  expect drain(edit queue, start) == "a2 until:360m"
-}
-
-fn expect_damage_is_refused(save: [u8]) {
-  var changed = copy save
-  for at, byte in save {
-    expect Queue<Text>.restore(save[..at]) fails :damaged
-    for change in 1..=255 {
-      changed[at] = byte ^ u8(change)
-      expect Queue<Text>.restore(changed) fails :damaged
-    }
-
-    changed[at] = byte
-  }
-}
-
-test "a queue can be restored before every call, and no save that's damaged is accepted" {
-  policy = Policy { rules: [apart("a"), apart("b")], max_slip: 3 }
-  var queue = queue_of(policy, "a1 ab2 b3 a4 b5 a6 b7 a8")
-  for word in "a1 b3 a4 b5 _ ab2 _ a6 b7 a8 empty".words() {
-    expect_damage_is_refused(queue.save())
-    queue = restored(queue)
-    expected: Step<Text> = match word {
-      "_" => :spacer
-      "empty" => :empty
-      else => :item(word)
-    }
-
-    expect queue.next(start, :spacer) == expected
-  }
-}
-
-test "bytes that aren't a save are refused, even with the right checksum" (other: List<u8>) {
-  expect Queue<Text>.restore(other) fails :damaged
-  expect Queue<Text>.restore(envelope.wrap(other)) fails :incompatible
-}
-
-test "a save that's changed and given a new checksum is refused, or else makes a working queue" {
-  policy = Policy {
-    rules: [apart("a"), Rule.gap(1h, :tag("b"))],
-    mix: a_and_b(4, 2, 1),
-    max_catch_up: 2,
-  }
-
-  var queue = queue_of(policy, "b1 ab2 3 b4 a5 6 b7")
-  expect drain(edit queue) == "3 ab2 6 a5 until:60m"
-  contents = copy (envelope.unwrap(queue.save()) else panic("a save is intact"))
-  for at in 0..contents.size {
-    for byte in 0..=255 {
-      var changed = copy contents
-      changed[at] = u8(byte)
-      var forged = Queue<Text>.restore(envelope.wrap(changed)) catch :incompatible { continue }
-      _ = forged.next(start + 2h, :relax_or_spacer)
-      forged.set_policy(Policy {})
-      waiting = forged.waiting().map(each => copy each.item).join(" ")
-      expect drain(edit forged) == waiting
-    }
-  }
-}
-
-test "a save doesn't grow with the releases that have left every window" {
-  var queue = Queue<Text>.new(Policy {
-    rules: [Rule.gap(1h, :prefix("to:")), Rule.at_most(5, :tag("a"), in_any: 5)],
-    mix: only("a"),
-  })
-
-  var sizes = Set<Int>()
-  for minute in 0..2000 {
-    queue.push("mail", ["a", "no rule:{minute.zero_pad(4)}", "to:{minute.zero_pad(4)}"])
-    if minute >= 60 { sizes.add(queue.save().size) }
-    expect queue.next(start + 500_000h + minute * 1m) == :item("mail")
-  }
-
-  expect sizes.size == 1
-}
-
-fn request_all(edit queue: Queue<Text>, names: Str) -> Size {
-  queue.request((name, _) => names.words().has(name))
-}
-
-fn requested(queue: Queue<Text>) -> Text {
-  queue.waiting().filter(each => each.is_requested).map(each => copy each.item).join(" ")
 }
 
 test "a request counts the items that meet its test, even those that were already requested" {

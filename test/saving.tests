@@ -1,9 +1,101 @@
-// Saves queues of a caller's own types.
+// Saving and restoring: what a save keeps, damaged saves, a caller's own types, and old saves.
+// This imports the package by its path, since forging a save takes the private module envelope.
 import bytes { Bytes }
 import codec
-import spacing { Mix, Policy, Queue, Rule }
+import ../envelope
+import ../spacing { Mix, Policy, Queue, Rule, Step }
+import ./helpers { a_and_b, apart, drain, gaps, only, push_all, queue_of, restored, start }
 
-const start = Moment.epoch()
+test "a gap outlasts a restart, though nothing was waiting" {
+  var queue = queue_of(gaps(1h, "a"), "a1")
+  expect drain(edit queue) == "a1"
+  queue = restored(queue)
+  push_all(edit queue, "a2 3")
+  expect drain(edit queue, start + 10m) == "3 until:60m"
+  expect drain(edit queue, start + 1h) == "a2"
+}
+
+test "the time of the last release outlasts a restart and a new policy, though no rule counts it" {
+  var queue = queue_of(Policy {}, "1")
+  expect drain(edit queue, start + 5h) == "1"
+  queue = restored(queue)
+  queue.set_policy(gaps(1h, "a"))
+  push_all(edit queue, "a2 a3")
+  expect drain(edit queue, start) == "a2 until:360m"
+}
+
+fn expect_damage_is_refused(save: [u8]) {
+  var changed = copy save
+  for at, byte in save {
+    expect Queue<Text>.restore(save[..at]) fails :damaged
+    for change in 1..=255 {
+      changed[at] = byte ^ u8(change)
+      expect Queue<Text>.restore(changed) fails :damaged
+    }
+
+    changed[at] = byte
+  }
+}
+
+test "a queue can be restored before every call, and no save that's damaged is accepted" {
+  policy = Policy { rules: [apart("a"), apart("b")], max_slip: 3 }
+  var queue = queue_of(policy, "a1 ab2 b3 a4 b5 a6 b7 a8")
+  for word in "a1 b3 a4 b5 _ ab2 _ a6 b7 a8 empty".words() {
+    expect_damage_is_refused(queue.save())
+    queue = restored(queue)
+    expected: Step<Text> = match word {
+      "_" => :spacer
+      "empty" => :empty
+      else => :item(word)
+    }
+
+    expect queue.next(start, :spacer) == expected
+  }
+}
+
+test "bytes that aren't a save are refused, even with the right checksum" (other: List<u8>) {
+  expect Queue<Text>.restore(other) fails :damaged
+  expect Queue<Text>.restore(envelope.wrap(other)) fails :incompatible
+}
+
+test "a save that's changed and given a new checksum is refused, or else makes a working queue" {
+  policy = Policy {
+    rules: [apart("a"), Rule.gap(1h, :tag("b"))],
+    mix: a_and_b(4, 2, 1),
+    max_catch_up: 2,
+  }
+
+  var queue = queue_of(policy, "b1 ab2 3 b4 a5 6 b7")
+  expect drain(edit queue) == "3 ab2 6 a5 until:60m"
+  contents = copy (envelope.unwrap(queue.save()) else panic("a save is intact"))
+  for at in 0..contents.size {
+    for byte in 0..=255 {
+      var changed = copy contents
+      changed[at] = u8(byte)
+      var forged = Queue<Text>.restore(envelope.wrap(changed)) catch :incompatible { continue }
+      _ = forged.next(start + 2h, :relax_or_spacer)
+      forged.set_policy(Policy {})
+      waiting = forged.waiting().map(each => copy each.item).join(" ")
+      expect drain(edit forged) == waiting
+    }
+  }
+}
+
+test "a save doesn't grow with the releases that have left every window" {
+  var queue = Queue<Text>.new(Policy {
+    rules: [Rule.gap(1h, :prefix("to:")), Rule.at_most(5, :tag("a"), in_any: 5)],
+    mix: only("a"),
+  })
+
+  var sizes = Set<Int>()
+  for minute in 0..2000 {
+    queue.push("mail", ["a", "no rule:{minute.zero_pad(4)}", "to:{minute.zero_pad(4)}"])
+    if minute >= 60 { sizes.add(queue.save().size) }
+    expect queue.next(start + 500_000h + minute * 1m) == :item("mail")
+  }
+
+  expect sizes.size == 1
+}
 
 data Song is Bytes { title: Text, length: Duration, rating: F64? = none }
 

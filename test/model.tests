@@ -1,5 +1,6 @@
-// Compares the queue with a slow model, which is written from SPEC.md and NOTES.md and calls none
-// of the package's code. It keeps every release, and tries every waiting item at every step.
+// Compares the queue with a slow model, which is written from SPEC.md, README.md and NOTES.md and
+// calls none of the package's code. It keeps every release, and tries every waiting item at every
+// step.
 import random { Rng }
 import spacing { Breach, Count, Fallback, Mix, Policy, Queue, Rule, Scope, Step, Window }
 
@@ -402,20 +403,40 @@ fn request_some(scale: Scale, edit rng: Rng, edit queue: Queue<Int>, edit model:
   has_tag = rng.below(2) == 0
   expect queue.request((id, tags) => id % one_in == 0 and tags.has(tag) == has_tag)
     == model.request(item => item.id % one_in == 0 and item.tags.has(tag) == has_tag)
-  expect_same_list(queue, model)
 }
 
-// Withdraws some items, sets a policy or restores a save.
-fn interrupt(scale: Scale, edit rng: Rng, edit queue: Queue<Int>, edit model: Model) {
-  match rng.below(5) {
-    0 => withdraw_some(scale, edit rng, edit queue, edit model)
-    1 => {
+// A time at or near that of a recent release, or of the clock.
+fn Scale.true_time(self, edit rng: Rng, model: Model, now: Moment) -> Moment {
+  near = pick(edit rng, model.log.last_items(1 + rng.below(40)).map(past => past.time) + [now])
+  if rng.below(3) == 0 { near } else { near + pick(edit rng, @clock_steps) }
+}
+
+// Anything that can happen to a queue between its pushes and releases.
+type Interruption = withdrawal | request | new_policy | correction | same_policy | restore
+
+fn interrupt(
+  interruption: Interruption,
+  scale: Scale,
+  edit rng: Rng,
+  edit queue: Queue<Int>,
+  edit model: Model,
+  edit now: Moment,
+) {
+  match interruption {
+    :withdrawal => withdraw_some(scale, edit rng, edit queue, edit model)
+    :request => request_some(scale, edit rng, edit queue, edit model)
+    :new_policy => {
       model.set_policy(scale.successor(edit rng, model))
       queue.set_policy(policy_of(model))
     }
+    :correction => {
+      now = scale.true_time(edit rng, model, now)
+      queue.correct_time(now)
+      model.correct_time(now)
+    }
     // The model isn't told of the rest, since they should change no answer.
-    2 => queue.set_policy(policy_of(model))
-    else => {
+    :same_policy => queue.set_policy(policy_of(model))
+    :restore => {
       save = queue.save()
       queue = Queue<Int>.restore(save)
       expect queue.save() == save
@@ -425,39 +446,16 @@ fn interrupt(scale: Scale, edit rng: Rng, edit queue: Queue<Int>, edit model: Mo
   expect_same_list(queue, model)
 }
 
-// A time at or near that of a recent release, or of the clock.
-fn Scale.true_time(self, edit rng: Rng, model: Model, now: Moment) -> Moment {
-  near = pick(edit rng, model.log.last_items(1 + rng.below(40)).map(past => past.time) + [now])
-  if rng.below(3) == 0 { near } else { near + pick(edit rng, @clock_steps) }
-}
-
-// Runs both through the same random steps, with about this many interruptions, requests and
-// corrections of the time, and returns the queue's answers.
-fn compare(
-  scale: Scale,
-  seed: Int,
-  interruptions: Int = 0,
-  requests: Int = 0,
-  corrections: Int = 0,
-) -> List<Step<Int>> {
+// Runs both through the same random steps, and returns the queue's answers. Each interruption comes
+// about as many times as it's listed.
+fn compare(scale: Scale, seed: Int, interruptions: [Interruption] = []) -> List<Step<Int>> {
   var rng = random.new(seed), answers = List<Step<Int>>(), now = Moment.epoch()
   var model = scale.model(edit rng)
   var queue = Queue<Int>.new(policy_of(model))
   push_chance = 2 + rng.below(4)
   for id in 0..scale.calls {
-    while interruptions > 0 and rng.below(scale.calls) < interruptions {
-      interrupt(scale, edit rng, edit queue, edit model)
-    }
-
-    while requests > 0 and rng.below(scale.calls) < requests {
-      request_some(scale, edit rng, edit queue, edit model)
-    }
-
-    while corrections > 0 and rng.below(scale.calls) < corrections {
-      now = scale.true_time(edit rng, model, now)
-      queue.correct_time(now)
-      model.correct_time(now)
-      expect_same_list(queue, model)
+    while interruptions.get(rng.below(scale.calls)) is some(interruption) {
+      interrupt(interruption, scale, edit rng, edit queue, edit model, edit now)
     }
 
     if rng.below(10) < push_chance {
@@ -484,52 +482,34 @@ fn compare(
   answers
 }
 
-test "the queue gives the same answers as the model" (seed: Int) { _ = compare(small, seed) }
+const upkeep: List<Interruption> = [:withdrawal, :new_policy, :same_policy, :restore, :restore]
 
-test "the queue agrees with the model on large policies" (seed: Int) {
-  set_time_limit(120s)
-  _ = compare(large, seed)
+fn times(count: Int, interruptions: [Interruption]) -> List<Interruption> {
+  interruptions.flat_map(interruption => List.filled(count, interruption))
 }
 
-test "the queue agrees with the model at the ends of each range" (seed: Int) {
-  _ = compare(extreme, seed)
-}
-
-test "the queue agrees with the model when it's interrupted" (seed: Int) {
+test "the queue gives the same answers as the model" (seed: Int) {
   set_time_limit(120s)
-  for interruptions in [8, 50] {
-    _ = compare(small, seed, interruptions)
-    _ = compare(extreme, seed, interruptions)
-  }
-}
+  (scale, interruptions): (Scale, List<Interruption>) = each(
+    (small, []),
+    (small, times(2, upkeep)),
+    (small, times(10, upkeep)),
+    (small, times(30, [:request])),
+    (small, times(10, [:correction])),
+    (small, times(4, upkeep) + times(20, [:request])),
+    (small, times(4, upkeep) + times(10, [:request]) + times(20, [:correction])),
+    (large, []),
+    (large, times(4, upkeep)),
+    (large, times(2, upkeep) + times(30, [:request])),
+    (large, times(2, upkeep) + times(10, [:request]) + times(15, [:correction])),
+    (extreme, []),
+    (extreme, times(2, upkeep)),
+    (extreme, times(10, upkeep)),
+    (extreme, times(2, upkeep) + times(20, [:request])),
+    (extreme, times(2, upkeep) + times(10, [:request]) + times(20, [:correction])),
+  )
 
-test "the queue agrees with the model on large policies when it's interrupted" (seed: Int) {
-  set_time_limit(120s)
-  _ = compare(large, seed, interruptions: 20)
-}
-
-test "the queue agrees with the model when items are requested" (seed: Int) {
-  set_time_limit(120s)
-  _ = compare(small, seed, requests: 30)
-  _ = compare(small, seed, interruptions: 20, requests: 20)
-  _ = compare(extreme, seed, interruptions: 8, requests: 20)
-}
-
-test "the queue agrees with the model on large policies when items are requested" (seed: Int) {
-  set_time_limit(120s)
-  _ = compare(large, seed, interruptions: 10, requests: 30)
-}
-
-test "the queue agrees with the model when it's told the true time" (seed: Int) {
-  set_time_limit(120s)
-  _ = compare(small, seed, corrections: 10)
-  _ = compare(small, seed, interruptions: 20, requests: 10, corrections: 20)
-  _ = compare(extreme, seed, interruptions: 8, requests: 10, corrections: 20)
-}
-
-test "the queue agrees with the model on large policies when it's told the true time" (seed: Int) {
-  set_time_limit(120s)
-  _ = compare(large, seed, interruptions: 10, requests: 10, corrections: 15)
+  _ = compare(scale, seed, interruptions)
 }
 
 fn answers_at(scale: Scale, runs: Int) -> List<Step<Int>> {

@@ -38,7 +38,10 @@ fn main() {
       :item(song) => Console.print(song)
       :relaxed(song, breaches) => Console.print("{song}, despite {breaches}")
       :spacer => Console.print("(jingle)")
-      :wait(until) => now = until
+      :wait(until) => {
+        Console.print("(wait until {until})")
+        now = until
+      }
       :blocked => {
         Console.print("The rules leave no place for the last {queue.size()}.")
         break
@@ -49,8 +52,17 @@ fn main() {
 }
 ```
 
-That prints Neon, Blue Hour, Sugar and, an hour later on its clock, Glass. demo/main.stet plans a
-longer show. Build it with `stet build demo/main.stet -o tmp/demo`, and run `tmp/demo`.
+That prints:
+
+```text
+Neon
+Blue Hour
+Sugar
+(wait until 1970-01-01T01:00:00.000Z)
+Glass
+```
+
+demo/main.stet plans a longer show. Build it with `stet build demo/main.stet -o tmp/demo`, and run `tmp/demo`.
 
 ## The policy
 Every field is optional.
@@ -217,12 +229,23 @@ release. It passes nothing, fills no place, and counts toward no rule or mix. Wi
 ## Requests
 ```stet
 count = queue.request((song, _tags) => song == "Sugar")
+Console.print("{count} requested")
 for each in queue.waiting() {
   if each.is_requested { Console.print("Coming up: {each.item}") }
 }
 ```
 
-Put that before the loop in the first example, and it plays Sugar, Blue Hour, Neon and Glass.
+Put that before the loop in the first example, and it prints:
+
+```text
+1 requested
+Coming up: Sugar
+Sugar
+Blue Hour
+Neon
+(wait until 1970-01-01T01:00:00.000Z)
+Glass
+```
 
 `request` asks your test once about each waiting item, in arrival order, and returns how many met it,
 counting any that were already requested. It releases nothing, and changes no item's tags, place or

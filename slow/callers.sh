@@ -8,7 +8,7 @@
 
 new_caller 'the first example' "$(readme_block '# spacing' stet)"
 prove_and_release
-expect_same "$(out/main)" "$(printf '%s\n' Neon 'Blue Hour' Sugar Glass)"
+expect_same "$(out/main)" "$(readme_block '# spacing' text)"
 
 new_caller 'the example of saving' "$(readme_block '## Save and restore' stet)"
 allow "$(readme_block '## Save and restore' text)"

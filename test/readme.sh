@@ -1,0 +1,26 @@
+#!/bin/sh
+# README.md's examples print what it says. They're read from the page, so there's no copy to drift.
+. test/shared/projects.sh
+
+expect_run_prints() {
+  printed=$(stet run)
+  expect_same "$printed" "$1"
+}
+
+new_caller 'the first example' "$(readme_block '# spacing' stet)"
+expect_run_prints "$(readme_block '# spacing' text)"
+
+# The example of a request goes just before that one's loop.
+readme_block '## Requests' stet | sed 's/^/  /' > "$scratch/request"
+sed -i "/var now = /r $scratch/request" src/main.stet
+expect_run_prints "$(readme_block '## Requests' text)"
+
+# The example of saving is given a clock that stands still, and then one that's an hour later.
+new_caller 'the example of saving' "$(readme_block '## Save and restore' stet)"
+allow "$(readme_block '## Save and restore' text)"
+sed -i 's/Clock.now()/Moment.epoch()/' src/main.stet
+expect_run_prints Neon
+expect_run_prints Sugar
+expect_run_prints 'Nothing until 1970-01-01T01:00:00.000Z.'
+sed -i 's/Moment.epoch()/& + 1h/' src/main.stet
+expect_run_prints Glass

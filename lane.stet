@@ -59,7 +59,11 @@ pub fn Lane.push(
   claim @is_sound(released, arrivals)
   claim identical(@tickets(), (old self).tickets() + [old ticket])
 
-  if edit @entries.last() is some(last) { last.extra_passes -= passes } else { @passes = passes }
+  // A new arrival has no passes, so it's spared a look at the entry ahead of it.
+  if passes > 0 {
+    if edit @entries.last() is some(last) { last.extra_passes -= passes } else { @passes = passes }
+  }
+
   if ticket.is_requested and @oldest_request is none { @oldest_request = ticket.turn }
   @entries.push_back(Entry { ticket, extra_passes: passes })
 }

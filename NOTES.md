@@ -37,7 +37,6 @@
   behind.
 - The choice of an item sees each tag's whole shortfall. With `max_catch_up`, a release then cuts the
   shortfalls of the item's own tags to that, counts the item, and cuts any tag's excess, in that order.
-- A mix is refused if a share is negative or more than the whole, or if a tag has two shares.
 - If a wait would end after the last time that a Moment can hold, the answer is `:blocked`.
 - The time of the last release outlasts a restore and a change of policy, even if no rule counts that
   release.

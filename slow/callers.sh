@@ -6,9 +6,9 @@
 # Run this from the package's folder, after any change to its code or its proofs.
 . test/shared/projects.sh
 
-new_caller 'the first example' "$(readme_block '# spacing' stet)"
+new_caller 'the first example' "$(readme_block '## Getting started' stet)"
 prove_and_release
-expect_same "$(out/main)" "$(readme_block '# spacing' text)"
+expect_same "$(out/main)" "$(readme_block '## Getting started' text)"
 
 new_caller 'the example of saving' "$(readme_block '## Save and restore' stet)"
 allow "$(readme_block '## Save and restore' text)"

@@ -7,12 +7,19 @@ expect_run_prints() {
   expect_same "$printed" "$1"
 }
 
-new_caller 'the first example' "$(readme_block '# spacing' stet)"
-expect_run_prints "$(readme_block '# spacing' text)"
+# Writes the first example, with the lines from under the heading $1 just before its loop.
+add_to_first_example() {
+  readme_block "$1" stet | sed 's/^/  /' > "$scratch/lines"
+  readme_block '## Getting started' stet | sed "/var now = /r $scratch/lines" > src/main.stet
+}
 
-# The example of a request goes just before that one's loop.
-readme_block '## Requests' stet | sed 's/^/  /' > "$scratch/request"
-sed -i "/var now = /r $scratch/request" src/main.stet
+new_caller 'the first example' "$(readme_block '## Getting started' stet)"
+expect_run_prints "$(readme_block '## Getting started' text)"
+
+add_to_first_example '## List and withdraw'
+expect_same "$(stet run | tail -n 3)" "$(printf '%s\n' 'Canceled: Glass, Sugar' Neon 'Blue Hour')"
+
+add_to_first_example '## Requests'
 expect_run_prints "$(readme_block '## Requests' text)"
 
 # The example of saving is given a clock that stands still, and then one that's an hour later.

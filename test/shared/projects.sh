@@ -16,15 +16,13 @@ readme_block() {
   ' "$package/README.md"
 }
 
-# Makes a project named $1 that has the package and the program $2, and goes into it.
+# Makes a project in a folder named $1 by README.md's own commands, gives it the program $2, and goes
+# into it.
 new_caller() {
   echo "== $1"
   mkdir "$scratch/$1"
   cd "$scratch/$1"
-  stet new app tool > /dev/null
-  cd app
-  rm -r src/* test
-  stet add "$package" local/spacing > /dev/null
+  eval "$(readme_block '## Getting started' sh | sed 's|PATH/TO/THIS/FOLDER|"$package"|')" > /dev/null
   printf '%s\n' "$2" > src/main.stet
 }
 

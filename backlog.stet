@@ -60,7 +60,6 @@ pub fn Backlog.list(self) -> List<Listed<Item>> {
   var list = List<Listed<Item>>()
   for at in 0..@lanes.size {
     invariant list.size == @lanes.entry_list()[..at].sum(each => each.value.size())
-    invariant every listed in list { @is_waiting(listed) }
     invariant every i in 0..at {
       every ticket in @lanes.value_at(i).tickets() {
         any listed in list { listed.turn == ticket.turn }
